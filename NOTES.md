@@ -1,0 +1,18 @@
+# Notes
+
+## Open questions
+- **What is a "long identifier"?** Taken to mean a UUID or a ULID. Hashes, object ids and tokens
+  are hex or base64 already, and are counted as those.
+- **Should an entropy coder follow the repeat matcher?** The spec names only the matcher, so there
+  is none. A dump that is mostly prose packs worse than it does with gzip.
+- **How deep is the "fixed depth"?** Taken to be four layers.
+
+## Rules that must always hold
+1. I get my dump back byte for byte, whatever is in it, odd padding and uneven lines included.
+2. A stretch is converted only if encoding it again reproduces it exactly.
+3. A stretch is converted only if that saves space, with its description counted. So my archive is
+   never larger than my dump, apart from a few bytes of headers.
+4. Unwrapping stops at a fixed depth, whatever the dump or the archive holds.
+5. Memory stays bounded, however large my dump is and whatever an archive says of itself.
+6. A damaged archive is refused, and a run that fails never costs me a file that I had.
+7. The report adds up: what it calls wasted is what unwrapping really removed.
