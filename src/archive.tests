@@ -1,0 +1,90 @@
+fn fill_from(source: [u8], edit at: Int, edit buffer: List<u8>, size: Size) {
+  piece = source[at..].first_items(size - buffer.size)
+  buffer.extend(piece)
+  at += piece.size
+}
+
+fn packed(dump: [u8], block_size: BlockSize) -> List<u8> {
+  var at = 0, out = List<u8>()
+  pack(
+    (edit buffer, size) => fill_from(dump, edit at, edit buffer, size),
+    bytes => out.extend(bytes),
+    block_size,
+  )
+  out
+}
+
+fn restore_into(archive: [u8], edit out: List<u8>) {
+  var at = 0
+  restore(
+    (edit buffer, size) => fill_from(archive, edit at, edit buffer, size),
+    bytes => out.extend(bytes),
+  )
+}
+
+fn restored(archive: [u8]) -> List<u8> {
+  var out = List<u8>()
+  restore_into(archive, edit out)
+  out
+}
+
+const rows =
+  "1\tann@example.com\tpaid\n2\tbob@example.com\tpaid\n3\tcy@example.com\tlate\n".repeat(3)
+
+test "the format, worked by hand" {
+  // This is the published check value of CRC-64/XZ.
+  checksum = u64(0x995d_c9bb_df19_39fa).le_bytes()
+  expect packed("123456789", 100)
+    == concat(["UNWRAP", [1], [9, 0, 0, 0, 9, 0, 0, 0], checksum, "123456789", [0; 8], checksum])
+}
+
+test "restoring undoes packing, and only headers are added" (dump: List<u8>, size: u8) {
+  block_size = Int(size) + 1
+  archive = packed(dump, block_size)
+  expect restored(archive) == dump
+  expect archive.size <= 23 + dump.size + 16 * dump.size.ceil_div(block_size)
+}
+
+test "a dump may end at the edge of a block or of a batch" {
+  dump = rows.bytes[..each(0, 9, 10, 11, 30, 39, 40, 41, 80)]
+  expect restored(packed(dump, 10)) == dump
+}
+
+test "an archive that's cut short anywhere is refused" {
+  archive = packed(rows, 100)
+  for size in 0..6 { expect restored(archive[..size]) fails :not_an_archive }
+  for size in 6..archive.size { expect restored(archive[..size]) fails :truncated }
+}
+
+test "no flipped bit gets a wrong byte written" {
+  archive = packed(rows, 100)
+  for at in 0..archive.size {
+    for bit in 0..8 {
+      var damaged = copy archive, out = List<u8>()
+      damaged[at] ^= u8(1) << bit
+      restore_into(damaged, edit out) catch _ {
+        expect rows.bytes.starts_with(out)
+        continue
+      }
+
+      // A repeat may now point to another copy of the same bytes.
+      expect out == rows.bytes
+    }
+  }
+}
+
+test "blocks that are lost, repeated or out of order are noticed" {
+  archive = packed("firstother", 5)
+  (start, first, second, end) = (archive[..7], archive[7..28], archive[28..49], archive[49..])
+  expect restored(concat([start, first, second, end])) == "firstother".bytes
+  expect restored(concat([start, second, first, end])) fails :wrong_checksum
+  expect restored(concat([start, first, first, second, end])) fails :wrong_checksum
+  expect restored(concat([start, first, end])) fails :wrong_checksum
+  expect restored(archive + archive) fails :trailing_bytes
+}
+
+test "a later version or an oversized block is refused before it's read" {
+  expect restored(concat(["UNWRAP", [2]])) fails :unknown_version
+  expect restored(concat(["UNWRAP", [1], [0xff; 16]])) fails :malformed
+  expect restored(concat(["UNWRAP", [1], header(5, 6, 0)])) fails :malformed
+}
