@@ -1,0 +1,79 @@
+// All that's needed, besides a stretch's bytes, to spell it again exactly. It's stored as:
+//
+//   1 byte  from the lowest bit: the alphabet plus one (3 bits), the case (2 bits), and a flag for
+//           each of the optional parts below
+//   varint  the number of digits
+//   bitmap  if the case is mixed, a bit for each digit
+//   1 byte  the spare bits, if any is set
+import cursor { Cursor }
+import leb128
+import ./damage { Damage }
+import ./matcher
+
+// Nothing in a block is longer than the matcher's input.
+pub type Count = Int where 0 <= it <= matcher.max_input
+
+pub table Alphabet | digit_bits: u8 {
+  hex              | 4
+}
+
+pub type Case =
+  | unchanged  // as the encoder writes it, which is lower case wherever case has no meaning
+  | upper
+  | mixed(List<u8>)  // a bit for each digit, lowest first, which is set for a capital
+
+// What can be seen of a stretch without decoding it.
+pub data Layout { alphabet: Alphabet, digits: Count }
+
+pub data Description {
+  layout: Layout,
+  case: Case = :unchanged,
+  spare_bits: u8 = 0,  // what the last digits hold beyond a whole byte, at the top of this one
+}
+
+// No description begins with this byte, so it can end a series of them.
+pub const end_mark: u8 = 0
+
+const has_spare_bits: u8 = 1 << 5
+
+pub fn Layout.byte_count(self) -> Count { @digits * Int(@alphabet.digit_bits) / 8 }
+
+pub fn Layout.text_size(self) -> Size { @digits }
+
+pub fn Description.write(self, edit out: List<u8>) {
+  case_code: u8 = match @case {
+    :unchanged => 0
+    :upper => 1
+    :mixed(_) => 2
+  }
+
+  var first = u8(Int(@layout.alphabet) + 1) | (case_code << 3)
+  if @spare_bits != 0 { first |= has_spare_bits }
+
+  out.push(first)
+  leb128.put(edit out, u64(@layout.digits))
+  if @case is :mixed(capitals) { out.extend(capitals) }
+  if @spare_bits != 0 { out.push(@spare_bits) }
+}
+
+// Returns none at an end mark.
+pub fn read(edit input: Cursor) -> Description? fails Damage | cursor.Error {
+  first = input.u8()
+  if first == end_mark { return none }
+
+  alphabet = Alphabet.all.get(Int(first & 7) - 1) else fail Damage.malformed
+  digits = read_count(edit input)
+  case: Case = match (first >> 3) & 3 {
+    0 => :unchanged
+    1 => :upper
+    2 => :mixed(input.bytes(digits.ceil_div(8)))
+    else => fail Damage.malformed
+  }
+
+  spare_bits = if first & has_spare_bits != 0 { input.u8() } else { 0 }
+  Description { layout: Layout { alphabet, digits }, case, spare_bits }
+}
+
+pub fn read_count(edit input: Cursor) -> Count fails Damage | cursor.Error {
+  Count.of(input.varint_size()) else fail Damage.malformed
+}

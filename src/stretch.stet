@@ -1,0 +1,75 @@
+// Turns one stretch of text into bytes and a description, and back.
+import ./description { Alphabet, Case, Description, Layout }
+import ./hex
+
+pub data Decoded { description: Description, bytes: List<u8> }
+
+// Returns none unless the result spells `text` exactly. So the scanner, which proposes the layout,
+// may guess as boldly as it likes.
+pub fn decode(text: [u8], take layout: Layout) -> Decoded? {
+  claim if result is some(decoded) { spelled(decoded) == text }
+
+  if layout.text_size() != text.size { return none }
+  decoded = decode_digits(text, layout)
+  if spelled(decoded) == text { decoded } else { none }
+}
+
+fn decode_digits(digits: [u8], take layout: Layout) -> Decoded {
+  require digits.size == layout.digits
+
+  var bytes = List.filled(layout.byte_count(), u8(0))
+  spare_bits = match layout.alphabet {
+    :hex => hex.decode(digits, edit bytes)
+  }
+
+  case = case_of(digits)
+  Decoded { description: Description { layout, case, spare_bits }, bytes }
+}
+
+simd fn case_of(digits: [u8]) -> Case {
+  var has_upper = u8(0), has_lower = u8(0)
+  for digit in digits {
+    has_upper |= if digit is 'A'..='Z' { 1 } else { 0 }
+    has_lower |= if digit is 'a'..='z' { 1 } else { 0 }
+  }
+
+  if has_upper == 0 { return :unchanged }
+  if has_lower == 0 { return :upper }
+  var capitals = List.filled(digits.size.ceil_div(8), u8(0))
+  for i, digit in digits { capitals[i / 8] |= u8(Int(digit is 'A'..='Z') << (i % 8)) }
+  :mixed(capitals)
+}
+
+fn spelled(decoded: Decoded) -> List<u8> {
+  var out = List<u8>()
+  spell(decoded.description, decoded.bytes, edit out)
+  out
+}
+
+// Appends the text that a stretch was decoded from.
+pub fn spell(described: Description, bytes: [u8], edit out: List<u8>) {
+  require bytes.size == described.layout.byte_count()
+
+  layout = described.layout
+  start = out.size
+  out.grow_by(layout.text_size(), 0)
+  edit digits = out[start..start + layout.digits]
+  encode_digits(layout.alphabet, bytes, described.spare_bits, edit digits)
+  apply_case(described.case, edit digits)
+}
+
+fn encode_digits(alphabet: Alphabet, bytes: [u8], spare_bits: u8, edit digits: [u8]) {
+  match alphabet {
+    :hex => hex.encode(bytes, spare_bits, edit digits)
+  }
+}
+
+fn apply_case(case: Case, edit digits: [u8]) {
+  match case {
+    :unchanged => {}
+    :upper => for edit digit in digits { digit = digit.upper_ascii() }
+    :mixed(capitals) => for i, edit digit in digits {
+      if (capitals[i / 8] >> (i % 8)) & 1 == 1 { digit = digit.upper_ascii() }
+    }
+  }
+}

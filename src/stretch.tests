@@ -1,0 +1,40 @@
+import codec
+import cursor
+import ./samples { noise }
+
+// Decodes text that has to be accepted, and checks that its description survives being stored.
+fn decoded_as(text: [u8], layout: Layout) -> Decoded {
+  decoded = decode(text, layout) else panic("the stretch was refused")
+  var stored = List<u8>()
+  decoded.description.write(edit stored)
+  var input = cursor.new(stored)
+  expect description.read(edit input) == decoded.description
+  expect input.is_at_end()
+  decoded
+}
+
+fn from_hex(text: [u8]) -> Decoded {
+  decoded_as(text, Layout { alphabet: :hex, digits: text.size })
+}
+
+test "hex agrees with the standard library" (size: u8, seed: u8) {
+  bytes = noise(size, seed)
+  expect from_hex(codec.hex(bytes)).bytes == bytes
+  expect from_hex(codec.hex(bytes).upper_ascii()).bytes == bytes
+}
+
+test "case and an odd digit are noted" {
+  expect from_hex("c0ffee").description.case == :unchanged
+  expect from_hex("C0FFEE").description.case == :upper
+  expect from_hex("C0ffEe00aB").description.case == :mixed([0b1_0001, 0b10])
+  expect from_hex("abc").bytes == [0xab] and from_hex("abc").description.spare_bits == 0xc0
+}
+
+test "any hex digits are accepted" (picks: List<u8>) {
+  _ = from_hex(picks.map(pick => "0123456789abcdefABCDEF"[pick % 22]))
+}
+
+test "text that doesn't fit its layout is refused" {
+  expect decode("c0ffeg", Layout { alphabet: :hex, digits: 6 }) is none
+  expect decode("c0ffee", Layout { alphabet: :hex, digits: 8 }) is none
+}
