@@ -1,0 +1,59 @@
+// Shows what is found, as in "id=hex<c0ffee>;".
+fn marked(text: [u8]) -> Text {
+  var out = List<u8>(), at: Size = 0
+  while next(text, at) is some(found) {
+    out.extend(concat([
+      text[at..found.start],
+      found.layout.alphabet.name,
+      "<",
+      text[found.start..found.end],
+      ">",
+    ]))
+    at = found.end
+  }
+
+  out.extend(text[at..])
+  out.into_text_lossy()
+}
+
+const md5 = "9e107d9d372bb6826bd81d3542a419d6"
+
+test "the vector search agrees with a plain one" (runs: List<(u8, u8)>) {
+  var text = List<u8>()
+  for (byte, count) in runs { text.grow_by(count % 20, byte) }
+
+  plain = List.filled_by(max(text.size - 15, 0), start => {
+    text[start..start + 16].all(c => c.is_letter() or c.is_digit() or "+/-_".bytes.has(c))
+  })
+
+  expect find_run(text, 0) == plain.find(true)
+}
+
+test "the shortest run is found at any offset, and a shorter one isn't" {
+  for offset in 0..130 {
+    (before, after) = (" ".repeat(offset), " ".repeat(130 - offset))
+    expect find_run("{before}{md5[..16]}{after}", 0) == offset
+    expect find_run("{before}{md5[..15]}{after}", 0) is none
+  }
+}
+
+test "hex is found as databases write it" {
+  expect marked("1\t{md5}\t") == "1\thex<{md5}>\t"
+  expect marked("\\\\x{md5}") == "\\\\xhex<{md5}>"
+  expect marked("(0x{md5.upper_ascii()},X'{md5}')") == "(0xhex<{md5.upper_ascii()}>,X'hex<{md5}>')"
+  expect marked("/users/{md5}/photo_{md5}.png") == "/users/hex<{md5}>/photo_hex<{md5}>.png"
+  expect marked("0x{md5.repeat(20)}") == "0xhex<{md5.repeat(20)}>"
+}
+
+test "names, numbers and rulers are left alone" {
+  text = each(
+    "customer_billing_address_id",
+    "CUSTOMER_BILLING_ADDRESS_ID",
+    "AbstractSingletonProxyFactoryBean",
+    "https://example.com/products/2024/blue-suede-shoes",
+    "0.30000000000000004441",
+    "+----------+----------+",
+  )
+
+  expect marked(text) == text
+}
