@@ -1,7 +1,39 @@
 // Inputs that several modules' tests share.
+import codec
 import random
 
 pub fn noise(size: Size, seed: Int = 1) -> List<u8> {
   var rng = random.new(seed)
   rng.bytes(size)
+}
+
+// A step in making a field of a dump.
+pub type Step = hex | capitals(period: u8) | typo(at: u8, byte: u8) | cut_short(u8)
+
+pub data Piece { size: u8, seed: u8, steps: List<Step>, separator: u8? }
+
+fn after_step(take text: List<u8>, step: Step) -> List<u8> {
+  match step {
+    :hex => return codec.hex(text).into_bytes()
+    :capitals(period) => for i, edit c in text {
+      if i % (period % 3 + 1) == 0 { c = c.upper_ascii() }
+    }
+    :typo(at, byte) => if at < text.size { text[at] = byte }
+    :cut_short(count) => text.truncate(max(text.size - count % 4, 0))
+  }
+
+  text
+}
+
+// Each field starts as noise. A step can double its size, so only the first few are taken.
+pub fn dump_of(pieces: [Piece]) -> List<u8> {
+  var dump = List<u8>()
+  for piece in pieces {
+    var field = noise(piece.size, piece.seed)
+    for step in piece.steps.first_items(6) { field = after_step(field, step) }
+    dump.extend(field)
+    if piece.separator is some(byte) { dump.push(byte) }
+  }
+
+  dump
 }
