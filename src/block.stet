@@ -1,9 +1,19 @@
 // Packs one block of a dump, with no reference to any other.
 //
-// A packed block is the matcher's output. If that would be no smaller than the block, it's the
-// block itself, and is known by having the same size.
+// A packed block has each of its five streams in turn, as:
+//
+//   varint  the stream's size
+//   varint  the size of the matcher's output for it
+//   that output
+//
+// If that would be no smaller than the block, it's the block itself, and is known by having the
+// same size.
+import cursor { Cursor }
+import leb128
 import ./damage { Damage }
+import ./description
 import ./matcher
+import ./streams { Streams }
 
 pub const max_size = 8_000_000
 
@@ -17,13 +27,25 @@ pub fn pack(input: [u8]) -> Packed {
   claim restores_to(result.body, input)
   claim result.body.size <= input.size
 
+  separated = streams.split(input)
   var body = List<u8>()
-  matcher.compress(input, :skimming, edit body)
+  write_stream(separated.text, :skimming, edit body)
+  write_stream(separated.gaps, :every_byte, edit body)
+  write_stream(separated.descriptions, :every_byte, edit body)
+  write_stream(separated.short_values, :every_byte, edit body)
+  write_stream(separated.long_values, :skimming, edit body)
   if body.size >= input.size { body = copy input }
 
   // It's better for tonight's backup to fail than for next year's restore to.
   if not restores_to(body, input) { panic("a packed block doesn't restore to its input") }
   Packed { body }
+}
+
+fn write_stream(stream: [u8], search: matcher.Search, edit body: List<u8>) {
+  var packed = List<u8>()
+  matcher.compress(stream, search, edit packed)
+  leb128.put(edit body, u64(stream.size))
+  cursor.put_length_prefixed(edit body, packed)
 }
 
 fn restores_to(body: [u8], input: [u8]) -> Bool {
@@ -37,5 +59,26 @@ pub fn restore(body: [u8], size: BlockSize) -> List<u8> fails Damage {
   claim if succeeds { result.size == size }
 
   if body.size == size { return copy body }
-  matcher.expand(body, size)
+  read_streams(body, size).join(size) catch cursor.Error(_) { fail Damage.malformed }
+}
+
+fn read_streams(body: [u8], size: BlockSize) -> Streams fails Damage | cursor.Error {
+  // Whatever sizes an archive gives, its streams take no more room than a real block's could.
+  claim if succeeds { result.size() <= size + 1 }
+
+  var input = cursor.new(body), room: Size = size + 1
+  text = read_stream(edit input, edit room)
+  gaps = read_stream(edit input, edit room)
+  descriptions = read_stream(edit input, edit room)
+  short_values = read_stream(edit input, edit room)
+  long_values = read_stream(edit input, edit room)
+  if not input.is_at_end() { fail Damage.malformed }
+  Streams { text, gaps, descriptions, short_values, long_values }
+}
+
+fn read_stream(edit input: Cursor, edit room: Size) -> List<u8> fails Damage | cursor.Error {
+  size = description.read_count(edit input)
+  if size > room { fail Damage.malformed }
+  room -= size
+  matcher.expand(input.length_prefixed(), size)
 }

@@ -1,4 +1,5 @@
-import ./samples { noise }
+import codec
+import ./samples { Piece, dump_of, noise }
 
 test "restoring undoes packing" (input: List<u8>, copies: u8) {
   dump = input.repeat(copies % 4)
@@ -13,4 +14,22 @@ test "the check after packing refuses a body that's damaged or another block's" 
   expect restores_to(body, dump)
   expect not restores_to(body[1..], dump)
   expect not restores_to(body, dump.replace("play", "rest"))
+}
+
+test "wrapped fields come back" (pieces: List<Piece>) {
+  dump = dump_of(pieces)
+  expect restore(pack(dump).body, dump.size) == dump
+}
+
+test "a picture is stored once, however its copies are spelled" {
+  picture = noise(5000)
+  spellings = [codec.hex(picture), codec.hex(picture).upper_ascii()]
+  expect pack(spellings.join("\t")).body.size < picture.size + 100
+}
+
+test "a stream that's larger than its block is refused" {
+  var body = List<u8>()
+  for _ in 0..5 { write_stream(List.filled(300, u8(0)), :skimming, edit body) }
+  expect read_streams(body, 1499).size() == 1500
+  expect read_streams(body, 1498) fails Damage.malformed
 }
