@@ -23,7 +23,12 @@ test "wrapped fields come back" (pieces: List<Piece>) {
 
 test "a picture is stored once, however its copies are spelled" {
   picture = noise(5000)
-  spellings = [codec.hex(picture), codec.hex(picture).upper_ascii()]
+  spellings = [
+    codec.hex(picture),
+    codec.hex(picture).upper_ascii(),
+    codec.base64(picture),
+    codec.base64_url(picture),
+  ]
   expect pack(spellings.join("\t")).body.size < picture.size + 100
 }
 

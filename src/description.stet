@@ -5,6 +5,7 @@
 //   varint  the number of digits
 //   bitmap  if the case is mixed, a bit for each digit
 //   1 byte  the spare bits, if any is set
+//   1 byte  the number of = signs after the digits, if there are any
 import cursor { Cursor }
 import leb128
 import ./damage { Damage }
@@ -15,6 +16,8 @@ pub type Count = Int where 0 <= it <= matcher.max_input
 
 pub table Alphabet | digit_bits: u8 {
   hex              | 4
+  base64           | 6
+  base64_url       | 6
 }
 
 pub type Case =
@@ -23,7 +26,7 @@ pub type Case =
   | mixed(List<u8>)  // a bit for each digit, lowest first, which is set for a capital
 
 // What can be seen of a stretch without decoding it.
-pub data Layout { alphabet: Alphabet, digits: Count }
+pub data Layout { alphabet: Alphabet, digits: Count, padding: u8 = 0 }
 
 pub data Description {
   layout: Layout,
@@ -35,10 +38,11 @@ pub data Description {
 pub const end_mark: u8 = 0
 
 const has_spare_bits: u8 = 1 << 5
+const has_padding: u8 = 1 << 6
 
 pub fn Layout.byte_count(self) -> Count { @digits * Int(@alphabet.digit_bits) / 8 }
 
-pub fn Layout.text_size(self) -> Size { @digits }
+pub fn Layout.text_size(self) -> Size { @digits + @padding }
 
 pub fn Description.write(self, edit out: List<u8>) {
   case_code: u8 = match @case {
@@ -49,11 +53,13 @@ pub fn Description.write(self, edit out: List<u8>) {
 
   var first = u8(Int(@layout.alphabet) + 1) | (case_code << 3)
   if @spare_bits != 0 { first |= has_spare_bits }
+  if @layout.padding != 0 { first |= has_padding }
 
   out.push(first)
   leb128.put(edit out, u64(@layout.digits))
   if @case is :mixed(capitals) { out.extend(capitals) }
   if @spare_bits != 0 { out.push(@spare_bits) }
+  if @layout.padding != 0 { out.push(@layout.padding) }
 }
 
 // Returns none at an end mark.
@@ -71,7 +77,8 @@ pub fn read(edit input: Cursor) -> Description? fails Damage | cursor.Error {
   }
 
   spare_bits = if first & has_spare_bits != 0 { input.u8() } else { 0 }
-  Description { layout: Layout { alphabet, digits }, case, spare_bits }
+  padding = if first & has_padding != 0 { input.u8() } else { 0 }
+  Description { layout: Layout { alphabet, digits, padding }, case, spare_bits }
 }
 
 pub fn read_count(edit input: Cursor) -> Count fails Damage | cursor.Error {

@@ -8,13 +8,22 @@ pub fn noise(size: Size, seed: Int = 1) -> List<u8> {
 }
 
 // A step in making a field of a dump.
-pub type Step = hex | capitals(period: u8) | typo(at: u8, byte: u8) | cut_short(u8)
+pub type Step =
+  | hex
+  | base64(url: Bool, padded: Bool)
+  | pad(u8)
+  | capitals(period: u8)
+  | typo(at: u8, byte: u8)
+  | cut_short(u8)
 
 pub data Piece { size: u8, seed: u8, steps: List<Step>, separator: u8? }
 
 fn after_step(take text: List<u8>, step: Step) -> List<u8> {
   match step {
     :hex => return codec.hex(text).into_bytes()
+    :base64(url, padded) =>
+      return codec.base64_with(text, codec.Base64Options { url, padded }).into_bytes()
+    :pad(count) => text.grow_by(count % 6, '=')
     :capitals(period) => for i, edit c in text {
       if i % (period % 3 + 1) == 0 { c = c.upper_ascii() }
     }

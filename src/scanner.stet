@@ -15,12 +15,17 @@ inline fn is_run_character(c: u8) -> Bool {
 const run_characters = ascii_set_where(c => is_run_character(c))
 const hex_digits = ascii_set("0123456789abcdefABCDEF")
 const decimal_digits = ascii_set("0123456789")
+const base64_digits = ascii_set_where(c => c.is_letter() or c.is_digit() or c is '+' | '/')
+const base64_url_digits = ascii_set_where(c => c.is_letter() or c.is_digit() or c is '-' | '_')
 
 // A run is judged by this much of its start.
 const head_size = 256
 
 // Shorter runs of decimal digits are taken for numbers.
 const min_hex_without_letters = 32
+
+// Some encoders add a whole group of padding. Any more is left as text.
+const max_padding = 4
 
 pub data Found { start: Size, end: Size, layout: Layout }
 
@@ -32,11 +37,20 @@ pub fn next(text: [u8], from: Size) -> Found? {
 
   var at = from
   loop {
-    start = try find_run(text, at)
+    start = after_escape(text, try find_run(text, at))
     head_end = text.first_items(start + head_size).skip(start, run_characters)
     if hex_in_run(text, start, head_end) is some(found) { return found }
-    at = head_end
+
+    longest = longest_base64(text, start)
+    if looks_like_base64(text[start..longest.end]) { return longest }
+    at = max(head_end, longest.end)
   }
+}
+
+// The letter of an escape such as \n isn't part of the run that follows it.
+fn after_escape(text: [u8], start: Size) -> Size {
+  is_escape = start > 0 and text[start - 1] == '\\' and text[start] is 'n' | 'r' | 't' | 'x'
+  start + Int(is_escape)
 }
 
 // Looks at 64 bytes at a time, with a bit for each.
@@ -80,7 +94,7 @@ fn hex_in_run(text: [u8], run_start: Size, head_end: Size) -> Found? {
   end = text.skip(start, hex_digits)
 
   // Base64 spells zeros as AAAA, and a long run of it may hold a few hex digits by chance.
-  is_whole_run = start == run_start and end >= head_end
+  is_whole_run = start == run_start and not (text.get(end) is some(c) and is_run_character(c))
   if not is_whole_run and text[start..start + min_run].count(c => c == 'A') >= 6 { return none }
   if end < head_end and head_end - run_start == head_size { return none }
 
@@ -89,4 +103,29 @@ fn hex_in_run(text: [u8], run_start: Size, head_end: Size) -> Found? {
   }
 
   Found { start, end, layout: Layout { alphabet: :hex, digits: end - start } }
+}
+
+fn longest_base64(text: [u8], start: Size) -> Found {
+  standard = base64_at(text, start, :base64, base64_digits)
+  url_safe = base64_at(text, start, :base64_url, base64_url_digits)
+  if url_safe.end > standard.end { url_safe } else { standard }
+}
+
+inline fn base64_at(text: [u8], start: Size, alphabet: Alphabet, digits: AsciiSet) -> Found {
+  digits_end = text.skip(start, digits)
+  end = text.first_items(digits_end + max_padding).skip(digits_end, "=")
+  Found {
+    start,
+    end,
+    layout: Layout { alphabet, digits: digits_end - start, padding: u8(end - digits_end) },
+  }
+}
+
+// Any long name is valid base64, but decoding it would hide its words from the matcher. Two in five
+// of real base64's digits are capitals, where a name has either few capitals or no small letters.
+fn looks_like_base64(text: [u8]) -> Bool {
+  if text.size < min_run { return false }
+  if text.ends_with("==") or text.starts_with("AAAAAAAA") { return true }
+  head = text.first_items(head_size)
+  5 * head.count(c => c is 'A'..='Z') >= head.size and head.any(c => c is 'a'..='z')
 }

@@ -57,3 +57,19 @@ test "names, numbers and rulers are left alone" {
 
   expect marked(text) == text
 }
+
+const token = "q83vEjRWeJCrze8SNFZ4kA+/Zm9vYmFy"
+
+test "base64 is found with its alphabet and its padding" {
+  url_safe = token.replace("+/", "-_")
+  expect marked("data:image/png;base64,{token}Zg==\"")
+    == "data:image/png;base64,base64<{token}Zg==>\""
+  expect marked("{url_safe}.{url_safe}") == "base64_url<{url_safe}>.base64_url<{url_safe}>"
+  expect marked("key\\n{token}======") == "key\\nbase64<{token}====>=="
+}
+
+test "zeros in base64 aren't taken for hex" {
+  zeros = "A".repeat(each(20, 400))
+  text = "{each("", token)}{zeros}{token}"
+  expect marked(text) == "base64<{text}>"
+}

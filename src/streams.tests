@@ -31,3 +31,10 @@ test "damaged descriptions never cause a panic" (pieces: List<Piece>, at: u16, b
   joined = streams.join(dump.size) catch _ { return }
   expect joined.size == dump.size
 }
+
+test "a stretch is left alone if its description would cost all that it saves" {
+  // Sixteen digits save four bytes. The second gap takes one byte more to write than the first.
+  digits = "q83vEjRWeJCrze8S"
+  expect split(" ".repeat(127) + digits).short_values.size == 12
+  expect split(" ".repeat(128) + digits).short_values.size == 0
+}

@@ -1,4 +1,5 @@
 // Turns one stretch of text into bytes and a description, and back.
+import ./base64
 import ./description { Alphabet, Case, Description, Layout }
 import ./hex
 
@@ -10,19 +11,20 @@ pub fn decode(text: [u8], take layout: Layout) -> Decoded? {
   claim if result is some(decoded) { spelled(decoded) == text }
 
   if layout.text_size() != text.size { return none }
-  decoded = decode_digits(text, layout)
+  decoded = try decode_digits(text[..layout.digits], layout)
   if spelled(decoded) == text { decoded } else { none }
 }
 
-fn decode_digits(digits: [u8], take layout: Layout) -> Decoded {
+fn decode_digits(digits: [u8], take layout: Layout) -> Decoded? {
   require digits.size == layout.digits
 
   var bytes = List.filled(layout.byte_count(), u8(0))
   spare_bits = match layout.alphabet {
     :hex => hex.decode(digits, edit bytes)
+    :base64 | :base64_url => try base64.decode(digits, layout.alphabet is :base64_url, edit bytes)
   }
 
-  case = case_of(digits)
+  case: Case = if layout.alphabet is :base64 | :base64_url { :unchanged } else { case_of(digits) }
   Decoded { description: Description { layout, case, spare_bits }, bytes }
 }
 
@@ -52,7 +54,7 @@ pub fn spell(described: Description, bytes: [u8], edit out: List<u8>) {
 
   layout = described.layout
   start = out.size
-  out.grow_by(layout.text_size(), 0)
+  out.grow_by(layout.text_size(), '=')  // All but the padding is overwritten.
   edit digits = out[start..start + layout.digits]
   encode_digits(layout.alphabet, bytes, described.spare_bits, edit digits)
   apply_case(described.case, edit digits)
@@ -61,6 +63,7 @@ pub fn spell(described: Description, bytes: [u8], edit out: List<u8>) {
 fn encode_digits(alphabet: Alphabet, bytes: [u8], spare_bits: u8, edit digits: [u8]) {
   match alphabet {
     :hex => hex.encode(bytes, spare_bits, edit digits)
+    :base64 | :base64_url => base64.encode(bytes, spare_bits, alphabet is :base64_url, edit digits)
   }
 }
 

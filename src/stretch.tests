@@ -38,3 +38,29 @@ test "text that doesn't fit its layout is refused" {
   expect decode("c0ffeg", Layout { alphabet: :hex, digits: 6 }) is none
   expect decode("c0ffee", Layout { alphabet: :hex, digits: 8 }) is none
 }
+
+fn from_base64(text: [u8], alphabet: Alphabet = :base64) -> Decoded {
+  digits = text.find_or_end('=')
+  decoded_as(text, Layout { alphabet, digits, padding: u8(text.size - digits) })
+}
+
+test "base64 agrees with the standard library" (size: u8, seed: u8) {
+  bytes = noise(size, seed)
+  expect from_base64(codec.base64(bytes)).bytes == bytes
+  expect from_base64(codec.base64_url(bytes), :base64_url).bytes == bytes
+}
+
+test "odd padding and untidy last digits are noted" {
+  expect from_base64(each("Zg==", "Zg=", "Zg", "Zg====", "Zh==", "Zv")).bytes == "f".bytes
+  expect from_base64("Zh==").description.spare_bits == 0x10
+  expect from_base64("Zm9v/").description.spare_bits == 0xfc
+}
+
+test "any base64 digits are accepted" (bytes: List<u8>, size: u8) {
+  _ = from_base64(codec.base64(bytes).first_bytes(size))
+}
+
+test "base64 in the other alphabet, or with something else for padding, is refused" {
+  expect decode("ab-_", Layout { alphabet: :base64, digits: 4 }) is none
+  expect decode("Zg=.", Layout { alphabet: :base64, digits: 2, padding: 2 }) is none
+}
