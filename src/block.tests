@@ -28,6 +28,7 @@ test "a picture is stored once, however its copies are spelled" {
     codec.hex(picture).upper_ascii(),
     codec.base64(picture),
     codec.base64_url(picture),
+    codec.base64_wrapped(picture),
   ]
   expect pack(spellings.join("\t")).body.size < picture.size + 100
 }

@@ -6,6 +6,8 @@
 //   bitmap  if the case is mixed, a bit for each digit
 //   1 byte  the spare bits, if any is set
 //   1 byte  the number of = signs after the digits, if there are any
+//   lines   if there are several: the line break, with its size before it, then the number of runs
+//           of equal lines, and each run's width and count, all as varints
 import cursor { Cursor }
 import leb128
 import ./damage { Damage }
@@ -25,8 +27,17 @@ pub type Case =
   | upper
   | mixed(List<u8>)  // a bit for each digit, lowest first, which is set for a capital
 
+// Consecutive lines that have the same number of digits.
+pub data LineRun { width: Count, count: Count }
+
 // What can be seen of a stretch without decoding it.
-pub data Layout { alphabet: Alphabet, digits: Count, padding: u8 = 0 }
+pub data Layout {
+  alphabet: Alphabet,
+  digits: Count,
+  padding: u8 = 0,
+  lines: List<LineRun> = [],  // all but the last line, which has the digits that are left
+  line_break: List<u8> = [],  // what stands between two lines, with any indentation
+}
 
 pub data Description {
   layout: Layout,
@@ -39,10 +50,13 @@ pub const end_mark: u8 = 0
 
 const has_spare_bits: u8 = 1 << 5
 const has_padding: u8 = 1 << 6
+const has_lines: u8 = 1 << 7
 
 pub fn Layout.byte_count(self) -> Count { @digits * Int(@alphabet.digit_bits) / 8 }
 
-pub fn Layout.text_size(self) -> Size { @digits + @padding }
+pub fn Layout.text_size(self) -> Size {
+  @digits + @padding + @lines.sum(run => run.count * @line_break.size)
+}
 
 pub fn Description.write(self, edit out: List<u8>) {
   case_code: u8 = match @case {
@@ -54,12 +68,23 @@ pub fn Description.write(self, edit out: List<u8>) {
   var first = u8(Int(@layout.alphabet) + 1) | (case_code << 3)
   if @spare_bits != 0 { first |= has_spare_bits }
   if @layout.padding != 0 { first |= has_padding }
+  if not @layout.lines.is_empty() { first |= has_lines }
 
   out.push(first)
   leb128.put(edit out, u64(@layout.digits))
   if @case is :mixed(capitals) { out.extend(capitals) }
   if @spare_bits != 0 { out.push(@spare_bits) }
   if @layout.padding != 0 { out.push(@layout.padding) }
+  if not @layout.lines.is_empty() { @layout.write_lines(edit out) }
+}
+
+fn Layout.write_lines(self, edit out: List<u8>) {
+  cursor.put_length_prefixed(edit out, @line_break)
+  leb128.put(edit out, u64(@lines.size))
+  for run in @lines {
+    leb128.put(edit out, u64(run.width))
+    leb128.put(edit out, u64(run.count))
+  }
 }
 
 // Returns none at an end mark.
@@ -78,7 +103,21 @@ pub fn read(edit input: Cursor) -> Description? fails Damage | cursor.Error {
 
   spare_bits = if first & has_spare_bits != 0 { input.u8() } else { 0 }
   padding = if first & has_padding != 0 { input.u8() } else { 0 }
-  Description { layout: Layout { alphabet, digits, padding }, case, spare_bits }
+  var layout = Layout { alphabet, digits, padding }
+  if first & has_lines != 0 { layout.read_lines(edit input) }
+  Description { layout, case, spare_bits }
+}
+
+fn Layout.read_lines(edit self, edit input: Cursor) fails Damage | cursor.Error {
+  @line_break = input.bytes(read_count(edit input))
+  var digits_left: Int = @digits
+  for _ in 0..read_count(edit input) {
+    width = read_count(edit input)
+    count = read_count(edit input)
+    if not (0 < width * count <= digits_left) { fail Damage.malformed }
+    digits_left -= width * count
+    @lines.push(LineRun { width, count })
+  }
 }
 
 pub fn read_count(edit input: Cursor) -> Count fails Damage | cursor.Error {

@@ -7,22 +7,43 @@ pub fn noise(size: Size, seed: Int = 1) -> List<u8> {
   rng.bytes(size)
 }
 
+pub table LineBreak | text: Str {
+  unix              | "\n"
+  windows           | "\r\n"
+  escaped           | `\n`
+  indented          | "\n  "
+}
+
 // A step in making a field of a dump.
 pub type Step =
   | hex
   | base64(url: Bool, padded: Bool)
   | pad(u8)
+  | wrap(widths: List<u8>, LineBreak)
   | capitals(period: u8)
   | typo(at: u8, byte: u8)
   | cut_short(u8)
 
 pub data Piece { size: u8, seed: u8, steps: List<Step>, separator: u8? }
 
+// Takes the widths in rotation.
+fn wrapped(text: [u8], widths: [u8], line_break: Str) -> List<u8> {
+  var lines = List<List<u8>>(), at = 0
+  while at < text.size {
+    width = if widths.is_empty() { 76 } else { 80 - Int(widths[lines.size % widths.size] % 80) }
+    lines.push(text[at..].first_items(width))
+    at += width
+  }
+
+  lines.join(line_break)
+}
+
 fn after_step(take text: List<u8>, step: Step) -> List<u8> {
   match step {
     :hex => return codec.hex(text).into_bytes()
     :base64(url, padded) =>
       return codec.base64_with(text, codec.Base64Options { url, padded }).into_bytes()
+    :wrap(widths, line_break) => return wrapped(text, widths, line_break.text)
     :pad(count) => text.grow_by(count % 6, '=')
     :capitals(period) => for i, edit c in text {
       if i % (period % 3 + 1) == 0 { c = c.upper_ascii() }

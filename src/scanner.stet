@@ -2,7 +2,7 @@
 //
 // All of this is guesswork. A wrong guess can cost space, but never correctness, since
 // `stretch.decode` checks each one.
-import ./description { Alphabet, Layout }
+import ./description { Alphabet, Layout, LineRun }
 import ./matcher
 
 // Every stretch starts in a run of at least this many of the characters below.
@@ -27,6 +27,10 @@ const min_hex_without_letters = 32
 // Some encoders add a whole group of padding. Any more is left as text.
 const max_padding = 4
 
+// As they are, escaped as in SQL or JSON, and escaped twice as in JSON inside SQL.
+const line_breaks = ["\n", "\r\n", `\n`, `\r\n`, `\\n`, `\\r\\n`]
+const max_indent = 32
+
 pub data Found { start: Size, end: Size, layout: Layout }
 
 // Returns the first stretch that starts at `from` or later.
@@ -41,9 +45,8 @@ pub fn next(text: [u8], from: Size) -> Found? {
     head_end = text.first_items(start + head_size).skip(start, run_characters)
     if hex_in_run(text, start, head_end) is some(found) { return found }
 
-    longest = longest_base64(text, start)
-    if looks_like_base64(text[start..longest.end]) { return longest }
-    at = max(head_end, longest.end)
+    if base64_in_run(text, start, head_end) is some(found) { return found }
+    at = head_end
   }
 }
 
@@ -91,41 +94,87 @@ inline fn find_run_of(text: [u8], from: Size, set: AsciiSet) -> Size? {
 // Hex may be only part of its run, as in 0x5f3a…, user_5f3a… or a path.
 fn hex_in_run(text: [u8], run_start: Size, head_end: Size) -> Found? {
   start = try find_run_of(text[..head_end], run_start, hex_digits)
-  end = text.skip(start, hex_digits)
+  end = text[..head_end].skip(start, hex_digits)
 
   // Base64 spells zeros as AAAA, and a long run of it may hold a few hex digits by chance.
-  is_whole_run = start == run_start and not (text.get(end) is some(c) and is_run_character(c))
+  is_long_run = head_end - run_start == head_size
+  is_whole_run = start == run_start and end == head_end and not is_long_run
   if not is_whole_run and text[start..start + min_run].count(c => c == 'A') >= 6 { return none }
-  if end < head_end and head_end - run_start == head_size { return none }
+  if is_long_run and end < head_end { return none }
 
-  if end - start < min_hex_without_letters and text.skip(start, decimal_digits) == end {
+  if end - start < min_hex_without_letters and text[..end].skip(start, decimal_digits) == end {
     return none
   }
 
-  Found { start, end, layout: Layout { alphabet: :hex, digits: end - start } }
+  stretch_at(text, start, :hex, hex_digits)
 }
 
-fn longest_base64(text: [u8], start: Size) -> Found {
-  standard = base64_at(text, start, :base64, base64_digits)
-  url_safe = base64_at(text, start, :base64_url, base64_url_digits)
-  if url_safe.end > standard.end { url_safe } else { standard }
-}
-
-inline fn base64_at(text: [u8], start: Size, alphabet: Alphabet, digits: AsciiSet) -> Found {
-  digits_end = text.skip(start, digits)
-  end = text.first_items(digits_end + max_padding).skip(digits_end, "=")
-  Found {
-    start,
-    end,
-    layout: Layout { alphabet, digits: digits_end - start, padding: u8(end - digits_end) },
+fn base64_in_run(text: [u8], start: Size, head_end: Size) -> Found? {
+  if not (looks_like_base64(text[start..head_end]) or text[head_end..].starts_with("==")) {
+    return none
   }
+
+  standard = stretch_at(text, start, :base64, base64_digits)
+  url_safe = stretch_at(text, start, :base64_url, base64_url_digits)
+  longest = if url_safe.end > standard.end { url_safe } else { standard }
+  if longest.layout.digits >= min_run { longest } else { none }
 }
 
 // Any long name is valid base64, but decoding it would hide its words from the matcher. Two in five
 // of real base64's digits are capitals, where a name has either few capitals or no small letters.
-fn looks_like_base64(text: [u8]) -> Bool {
-  if text.size < min_run { return false }
-  if text.ends_with("==") or text.starts_with("AAAAAAAA") { return true }
-  head = text.first_items(head_size)
+fn looks_like_base64(head: [u8]) -> Bool {
+  if head.starts_with("AAAAAAAA") { return true }
   5 * head.count(c => c is 'A'..='Z') >= head.size and head.any(c => c is 'a'..='z')
+}
+
+// Follows the digits over as many lines as they take.
+inline fn stretch_at(text: [u8], start: Size, alphabet: Alphabet, digits: AsciiSet) -> Found {
+  var end = text.skip(start, digits)
+  var width = end - start
+  var layout = Layout { alphabet, digits: width }
+  line_break = line_break_at(text, end)
+  while width > 0 and not line_break.is_empty() and text[end..].starts_with(line_break) {
+    line_end = text.skip(end + line_break.size, digits)
+    next_width = line_end - end - line_break.size
+    if not is_next_line(width, next_width, line_break, text.get(line_end)) { break }
+    add_line(edit layout.lines, width)
+    layout.digits += next_width
+    (end, width) = (line_end, next_width)
+  }
+
+  if not layout.lines.is_empty() { layout.line_break = line_break }
+  if alphabet is not :hex {
+    layout.padding = u8(text[end..].first_items(max_padding).skip(0, "="))
+  }
+
+  Found { start, end: end + layout.padding, layout }
+}
+
+// Returns the line break and the spaces after it, or nothing if there's no line break here.
+fn line_break_at(text: [u8], at: Size) -> [u8] {
+  rest = text[at..]
+  if rest.first() is not some('\n' | '\r' | '\\') { return rest[..0] }
+  found = line_breaks.first_where(each => rest.starts_with(each)) else return rest[..0]
+  rest[..rest.first_items(found.size + max_indent).skip(found.size, " ")]
+}
+
+// Tells a value's next line from the first field of the next row, by what follows its digits.
+fn is_next_line(last_width: Size, width: Size, line_break: [u8], follower: u8?) -> Bool {
+  // Two short lines in a row are more likely a list of words.
+  if width == 0 or max(last_width, width) < min_run { return false }
+  match follower {
+    none | some('\n' | '\r' | '\\' | '=' | '"' | '\'' | '<') => true
+
+    // An escaped line break can't have ended a row, so these end the value's own field.
+    some('\t' | ',') => line_break.starts_with(`\`)
+    else => false
+  }
+}
+
+fn add_line(edit lines: List<LineRun>, width: Size) {
+  if edit lines.last() is some(run) and run.width == width {
+    run.count += 1
+  } else {
+    lines.push(LineRun { width, count: 1 })
+  }
 }

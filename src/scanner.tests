@@ -73,3 +73,26 @@ test "zeros in base64 aren't taken for hex" {
   text = "{each("", token)}{zeros}{token}"
   expect marked(text) == "base64<{text}>"
 }
+
+test "a stretch goes on over any kind of line break" {
+  line_break = each("\n", "\r\n", `\n`, `\r\n`, `\\n`, `\\r\\n`, "\n    ")
+  text = [token, token, "Zg=="].join(line_break)
+  expect marked("'{text}{line_break}'") == "'base64<{text}>{line_break}'"
+  expect marked("{md5}{line_break}{md5}") == "hex<{md5}{line_break}{md5}>"
+}
+
+test "uneven lines are noted as runs" {
+  found = next([token, token, token[..3], token[..21], "Zg"].join("\n"), 0) else panic("no stretch")
+  expect found.layout.lines.map(run => (run.width, run.count)) == [(32, 2), (3, 1), (21, 1)]
+  expect found.layout.digits == 90
+}
+
+test "the next row isn't taken for the next line" {
+  rest = each("42\tann", "42,ann", "-----END KEY-----", "2027-01-07 12:00", "\nmore")
+  expect marked("{token}\n{rest}") == "base64<{token}>\n{rest}"
+  expect marked("{md5}\n{md5}\t") == "hex<{md5}>\nhex<{md5}>\t"
+}
+
+test "a long name above a value isn't taken for its first line" {
+  expect marked("customer_reference_id\n{md5}\n") == "customer_reference_id\nhex<{md5}>\n"
+}

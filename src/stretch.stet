@@ -11,8 +11,28 @@ pub fn decode(text: [u8], take layout: Layout) -> Decoded? {
   claim if result is some(decoded) { spelled(decoded) == text }
 
   if layout.text_size() != text.size { return none }
-  decoded = try decode_digits(text[..layout.digits], layout)
+  decoded = try if layout.lines.is_empty() {
+    decode_digits(text[..layout.digits], layout)
+  } else {
+    digits = join_lines(text, layout)
+    decode_digits(digits, layout)
+  }
+
   if spelled(decoded) == text { decoded } else { none }
+}
+
+fn join_lines(text: [u8], layout: Layout) -> List<u8> {
+  var digits = List<u8>(), at: Size = 0
+  digits.reserve_exact(layout.digits)
+  for run in layout.lines {
+    for _ in 0..run.count {
+      digits.extend(text[at..at + run.width])
+      at += run.width + layout.line_break.size
+    }
+  }
+
+  digits.extend(text[at..text.size - layout.padding])
+  digits
 }
 
 fn decode_digits(digits: [u8], take layout: Layout) -> Decoded? {
@@ -58,6 +78,25 @@ pub fn spell(described: Description, bytes: [u8], edit out: List<u8>) {
   edit digits = out[start..start + layout.digits]
   encode_digits(layout.alphabet, bytes, described.spare_bits, edit digits)
   apply_case(described.case, edit digits)
+  if not layout.lines.is_empty() {
+    break_lines(layout, edit out[start..out.size - layout.padding])
+  }
+}
+
+// The digits start out together at the front of `text`. They're moved to its back, so that each
+// line can be brought forward without overwriting a later one.
+fn break_lines(layout: Layout, edit text: [u8]) {
+  var from = text.size - layout.digits, to = 0
+  text.copy_items(0, from, layout.digits)
+  for run in layout.lines {
+    for _ in 0..run.count {
+      text.copy_items(from, to, run.width)
+      from += run.width
+      to += run.width
+      text[to..to + layout.line_break.size].copy_from(layout.line_break)
+      to += layout.line_break.size
+    }
+  }
 }
 
 fn encode_digits(alphabet: Alphabet, bytes: [u8], spare_bits: u8, edit digits: [u8]) {

@@ -1,5 +1,6 @@
 import codec
 import cursor
+import ./description { LineRun }
 import ./samples { noise }
 
 // Decodes text that has to be accepted, and checks that its description survives being stored.
@@ -63,4 +64,11 @@ test "any base64 digits are accepted" (bytes: List<u8>, size: u8) {
 test "base64 in the other alphabet, or with something else for padding, is refused" {
   expect decode("ab-_", Layout { alphabet: :base64, digits: 4 }) is none
   expect decode("Zg=.", Layout { alphabet: :base64, digits: 2, padding: 2 }) is none
+}
+
+test "lines may break inside a byte, but only where the layout says" {
+  lines = [LineRun { width: 3, count: 2 }, LineRun { width: 1, count: 1 }]
+  layout = Layout { alphabet: :base64, digits: 10, padding: 2, lines, line_break: "\r\n".bytes }
+  expect decoded_as("Zm9\r\nvYm\r\nF\r\nycw==", layout).bytes == "foobars".bytes
+  expect decode("Zm9\r\nvYm\n\nF\r\nycw==", layout) is none
 }
