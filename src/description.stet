@@ -2,7 +2,7 @@
 //
 //   1 byte  from the lowest bit: the alphabet plus one (3 bits), the case (2 bits), and a flag for
 //           each of the optional parts below
-//   varint  the number of digits
+//   varint  the number of digits, unless it's an identifier
 //   bitmap  if the case is mixed, a bit for each digit
 //   1 byte  the spare bits, if any is set
 //   1 byte  the number of = signs after the digits, if there are any
@@ -11,15 +11,19 @@
 import cursor { Cursor }
 import leb128
 import ./damage { Damage }
+import ./identifier
 import ./matcher
 
 // Nothing in a block is longer than the matcher's input.
 pub type Count = Int where 0 <= it <= matcher.max_input
 
-pub table Alphabet | digit_bits: u8 {
-  hex              | 4
-  base64           | 6
-  base64_url       | 6
+// A UUID's dashes count as digits.
+pub table Alphabet | fixed_digits: Count? {
+  hex              | none
+  base64           | none
+  base64_url       | none
+  uuid             | identifier.uuid_size
+  ulid             | identifier.ulid_size
 }
 
 pub type Case =
@@ -52,7 +56,13 @@ const has_spare_bits: u8 = 1 << 5
 const has_padding: u8 = 1 << 6
 const has_lines: u8 = 1 << 7
 
-pub fn Layout.byte_count(self) -> Count { @digits * Int(@alphabet.digit_bits) / 8 }
+pub fn Layout.byte_count(self) -> Count {
+  match @alphabet {
+    :hex => @digits / 2
+    :base64 | :base64_url => @digits * 6 / 8
+    :uuid | :ulid => identifier.byte_count
+  }
+}
 
 pub fn Layout.text_size(self) -> Size {
   @digits + @padding + @lines.sum(run => run.count * @line_break.size)
@@ -71,7 +81,7 @@ pub fn Description.write(self, edit out: List<u8>) {
   if not @layout.lines.is_empty() { first |= has_lines }
 
   out.push(first)
-  leb128.put(edit out, u64(@layout.digits))
+  if @layout.alphabet.fixed_digits is none { leb128.put(edit out, u64(@layout.digits)) }
   if @case is :mixed(capitals) { out.extend(capitals) }
   if @spare_bits != 0 { out.push(@spare_bits) }
   if @layout.padding != 0 { out.push(@layout.padding) }
@@ -93,7 +103,7 @@ pub fn read(edit input: Cursor) -> Description? fails Damage | cursor.Error {
   if first == end_mark { return none }
 
   alphabet = Alphabet.all.get(Int(first & 7) - 1) else fail Damage.malformed
-  digits = read_count(edit input)
+  digits = alphabet.fixed_digits else read_count(edit input)
   case: Case = match (first >> 3) & 3 {
     0 => :unchanged
     1 => :upper

@@ -7,6 +7,11 @@ pub fn noise(size: Size, seed: Int = 1) -> List<u8> {
   rng.bytes(size)
 }
 
+pub fn uuid_for(seed: Int) -> Text {
+  digits = codec.hex(noise(16, seed))
+  [digits[..8], digits[8..12], digits[12..16], digits[16..20], digits[20..]].join("-")
+}
+
 pub table LineBreak | text: Str {
   unix              | "\n"
   windows           | "\r\n"
@@ -18,6 +23,8 @@ pub table LineBreak | text: Str {
 pub type Step =
   | hex
   | base64(url: Bool, padded: Bool)
+  | add_uuid
+  | add_ulid
   | pad(u8)
   | wrap(widths: List<u8>, LineBreak)
   | capitals(period: u8)
@@ -44,6 +51,8 @@ fn after_step(take text: List<u8>, step: Step) -> List<u8> {
     :base64(url, padded) =>
       return codec.base64_with(text, codec.Base64Options { url, padded }).into_bytes()
     :wrap(widths, line_break) => return wrapped(text, widths, line_break.text)
+    :add_uuid => text.extend(" {uuid_for(text.size)}")
+    :add_ulid => text.extend(" 01ARZ3NDEKTSV4RR{codec.hex(noise(5, text.size)).upper_ascii()}")
     :pad(count) => text.grow_by(count % 6, '=')
     :capitals(period) => for i, edit c in text {
       if i % (period % 3 + 1) == 0 { c = c.upper_ascii() }

@@ -3,6 +3,7 @@
 // All of this is guesswork. A wrong guess can cost space, but never correctness, since
 // `stretch.decode` checks each one.
 import ./description { Alphabet, Layout, LineRun }
+import ./identifier
 import ./matcher
 
 // Every stretch starts in a run of at least this many of the characters below.
@@ -17,6 +18,7 @@ const hex_digits = ascii_set("0123456789abcdefABCDEF")
 const decimal_digits = ascii_set("0123456789")
 const base64_digits = ascii_set_where(c => c.is_letter() or c.is_digit() or c is '+' | '/')
 const base64_url_digits = ascii_set_where(c => c.is_letter() or c.is_digit() or c is '-' | '_')
+const ulid_digits = ascii_set_where(c => identifier.ulid_digits.bytes.has(c.lower_ascii()))
 
 // A run is judged by this much of its start.
 const head_size = 256
@@ -43,7 +45,10 @@ pub fn next(text: [u8], from: Size) -> Found? {
   loop {
     start = after_escape(text, try find_run(text, at))
     head_end = text.first_items(start + head_size).skip(start, run_characters)
-    if hex_in_run(text, start, head_end) is some(found) { return found }
+    uuid = uuid_in_run(text[..head_end], start)
+    if uuid?.start == start { return uuid }
+    if hex_in_run(text, start, uuid?.start else head_end) is some(found) { return found }
+    if (uuid else ulid_in_run(text[..head_end], start)) is some(found) { return found }
 
     if base64_in_run(text, start, head_end) is some(found) { return found }
     at = head_end
@@ -89,6 +94,37 @@ inline fn find_run_of(text: [u8], from: Size, set: AsciiSet) -> Size? {
   }
 
   none
+}
+
+fn uuid_in_run(text: [u8], run_start: Size) -> Found? {
+  for start in run_start..=text.size - identifier.uuid_size {
+    end = start + identifier.uuid_size
+    if text[start + 8] == '-' and is_uuid(text[start..end]) {
+      return Found { start, end, layout: Layout { alphabet: :uuid, digits: identifier.uuid_size } }
+    }
+  }
+
+  none
+}
+
+fn is_uuid(text: [u8]) -> Bool {
+  require text.size == identifier.uuid_size
+
+  [8, 13, 18, 23].all(at => text[at] == '-') and text.count(c => hex_digits.has(c)) == 32
+}
+
+// A ULID has no dashes to know it by. So it has to be all of its run, or follow a prefix such as
+// user_, and have its letters in one case.
+fn ulid_in_run(text: [u8], run_start: Size) -> Found? {
+  start = text.size - identifier.ulid_size
+  if start < run_start or text.size - run_start == head_size { return none }
+  if start > run_start and text[start - 1] is not ('_' | '-' | '/') { return none }
+  if text[start] is not '0'..='7' or text.skip(start, ulid_digits) < text.size { return none }
+  if text[start..].any(c => c is 'a'..='z') == text[start..].any(c => c is 'A'..='Z') {
+    return none
+  }
+
+  Found { start, end: text.size, layout: Layout { alphabet: :ulid, digits: identifier.ulid_size } }
 }
 
 // Hex may be only part of its run, as in 0x5f3a…, user_5f3a… or a path.

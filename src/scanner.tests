@@ -96,3 +96,17 @@ test "the next row isn't taken for the next line" {
 test "a long name above a value isn't taken for its first line" {
   expect marked("customer_reference_id\n{md5}\n") == "customer_reference_id\nhex<{md5}>\n"
 }
+
+const uuid = "123e4567-e89b-12d3-a456-426614174000"
+const ulid = "01ARZ3NDEKTSV4RRFFQ69G5FAV"
+
+test "identifiers are found alone, after a prefix and beside hex" {
+  expect marked("{uuid}\n{uuid}\t{ulid}") == "uuid<{uuid}>\nuuid<{uuid}>\tulid<{ulid}>"
+  expect marked("user_{ulid.lower_ascii()}") == "user_ulid<{ulid.lower_ascii()}>"
+  expect marked("/a/{md5}/{uuid}/{md5}") == "/a/hex<{md5}>/uuid<{uuid}>/hex<{md5}>"
+}
+
+test "what's nearly an identifier isn't one" {
+  text = each(uuid.replace("e8", "g8"), uuid.replace("b-", "-b"), "8" + ulid[1..], "1".repeat(26))
+  expect marked(text) == text
+}

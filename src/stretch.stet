@@ -2,6 +2,7 @@
 import ./base64
 import ./description { Alphabet, Case, Description, Layout }
 import ./hex
+import ./identifier
 
 pub data Decoded { description: Description, bytes: List<u8> }
 
@@ -38,10 +39,13 @@ fn join_lines(text: [u8], layout: Layout) -> List<u8> {
 fn decode_digits(digits: [u8], take layout: Layout) -> Decoded? {
   require digits.size == layout.digits
 
-  var bytes = List.filled(layout.byte_count(), u8(0))
-  spare_bits = match layout.alphabet {
-    :hex => hex.decode(digits, edit bytes)
-    :base64 | :base64_url => try base64.decode(digits, layout.alphabet is :base64_url, edit bytes)
+  var bytes = List.filled(layout.byte_count(), u8(0)), spare_bits = u8(0)
+  match layout.alphabet {
+    :hex => spare_bits = hex.decode(digits, edit bytes)
+    :base64 | :base64_url =>
+      spare_bits = try base64.decode(digits, layout.alphabet is :base64_url, edit bytes)
+    :uuid => identifier.decode_uuid(digits, edit bytes)
+    :ulid => identifier.decode_ulid(digits, edit bytes)
   }
 
   case: Case = if layout.alphabet is :base64 | :base64_url { :unchanged } else { case_of(digits) }
@@ -103,6 +107,8 @@ fn encode_digits(alphabet: Alphabet, bytes: [u8], spare_bits: u8, edit digits: [
   match alphabet {
     :hex => hex.encode(bytes, spare_bits, edit digits)
     :base64 | :base64_url => base64.encode(bytes, spare_bits, alphabet is :base64_url, edit digits)
+    :uuid => identifier.encode_uuid(bytes, edit digits)
+    :ulid => identifier.encode_ulid(bytes, edit digits)
   }
 }
 

@@ -72,3 +72,15 @@ test "lines may break inside a byte, but only where the layout says" {
   expect decoded_as("Zm9\r\nvYm\r\nF\r\nycw==", layout).bytes == "foobars".bytes
   expect decode("Zm9\r\nvYm\n\nF\r\nycw==", layout) is none
 }
+
+test "identifiers give their 16 bytes, in any case" {
+  uuid = each("01563e3a-b5d3-d676-4c61-efb99302bd5b", "01563E3A-B5D3-D676-4c61-efb99302bd5b")
+  ulid = each("01ARZ3NDEKTSV4RRFFQ69G5FAV", "01arz3ndektsv4rrffq69g5fav")
+  bytes = codec.from_hex(uuid.replace("-", ""))
+  expect decoded_as(uuid, Layout { alphabet: :uuid, digits: 36 }).bytes == bytes
+  expect decoded_as(ulid, Layout { alphabet: :ulid, digits: 26 }).bytes == bytes
+}
+
+test "a ULID of more than 128 bits is refused" {
+  expect decode("81ARZ3NDEKTSV4RRFFQ69G5FAV", Layout { alphabet: :ulid, digits: 26 }) is none
+}
