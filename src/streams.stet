@@ -1,7 +1,8 @@
 // Separates a block into streams, unwrapping its stretches, and joins those into the block again.
 //
-// For each stretch, `descriptions` has its description, and `gaps` has the number of plain bytes
-// before it, as a varint. An end mark follows the last description.
+// The block is a layer, and so are the bytes that each stretch decodes to. For each stretch in a
+// layer, `gaps` has the number of plain bytes before it, as a varint, and `descriptions` has its
+// description and then those of the layer inside it. An end mark closes each layer.
 import cursor { Cursor }
 import leb128
 import ./damage { Damage }
@@ -16,6 +17,11 @@ pub data Streams {
   short_values: List<u8> = [],  // the bytes of identifiers, hashes and tokens
   long_values: List<u8> = [],   // the bytes of pictures and documents
 }
+
+pub const max_layers = 4
+
+// How many wrappings have been taken off to reach a layer.
+type Depth = Int where 0 <= it <= max_layers
 
 // This takes in a SHA-512 hash.
 const max_short_value = 64
@@ -36,52 +42,52 @@ pub fn split(block: [u8]) -> Streams {
   claim result.size() <= block.size + 1
 
   var streams = Streams {}
-  streams.add_layer(block, :text)
+  streams.add_layer(block, :text, 0)
   streams
 }
 
-fn Streams.add_layer(edit self, text: [u8], home: Home) {
+fn Streams.add_layer(edit self, text: [u8], home: Home, depth: Depth) {
   claim @size() <= (old self).size() + text.size + 1
 
+  // At the deepest layer, nothing more is unwrapped.
+  claim if depth == max_layers { @descriptions == old @descriptions + [description.end_mark] }
+
   var written: Size = 0, scanned: Size = 0
-  loop {
+  while depth < max_layers {
     scanner.Found { start, end, layout } = scanner.next(text, scanned) else break
     scanned = end
     decoded = stretch.decode(text[start..end], layout) else continue
-    if @add_stretch(text[written..start], home, decoded, end - start) { written = end }
+    if not @describe(decoded, start - written, end - start) { continue }
+
+    @add_plain(text[written..start], home)
+    @add_layer(decoded.bytes, home_for(decoded.bytes.size), depth + 1)
+    written = end
   }
 
   @add_plain(text[written..], home)
   @descriptions.push(description.end_mark)
 }
 
-// Adds a stretch and the plain bytes before it, or returns false if that wouldn't save space.
-fn Streams.add_stretch(
-  edit self,
-  before: [u8],
-  home: Home,
-  decoded: stretch.Decoded,
-  text_size: Size,
-) -> Bool {
+// Adds a stretch's gap and description, or returns false if converting it wouldn't save space.
+fn Streams.describe(edit self, decoded: stretch.Decoded, gap: Size, text_size: Size) -> Bool {
+  // What's added here, the stretch's bytes and its end mark come to less than its text.
   claim if result {
-    @size() < (old self).size() + before.size + text_size
+    @size() - (old self).size() + decoded.bytes.size + 1 < text_size
   } else {
     self == old self
   }
 
   // The surest way to know what a description costs is to write it.
   (gaps_size, descriptions_size) = (@gaps.size, @descriptions.size)
-  leb128.put(edit @gaps, u64(before.size))
+  leb128.put(edit @gaps, u64(gap))
   decoded.description.write(edit @descriptions)
-  cost = (@gaps.size - gaps_size) + (@descriptions.size - descriptions_size)
+  cost = (@gaps.size - gaps_size) + (@descriptions.size - descriptions_size) + 1
   if decoded.bytes.size + cost >= text_size {
     @gaps.truncate(gaps_size)
     @descriptions.truncate(descriptions_size)
     return false
   }
 
-  @add_plain(before, home)
-  @add_plain(decoded.bytes, home_for(decoded.bytes.size))
   true
 }
 
@@ -113,22 +119,23 @@ pub fn Streams.join(self, size: Count) -> List<u8> fails Damage | cursor.Error {
     long_values: cursor.new(@long_values),
   }
 
-  readers.read_layer(size, :text)
+  readers.read_layer(size, :text, 0)
 }
 
-fn Readers.read_layer(edit self, size: Count, home: Home) -> List<u8> fails Damage | cursor.Error {
+fn Readers.read_layer(edit self, size: Count, home: Home, depth: Depth) -> List<u8>
+    fails Damage | cursor.Error {
   claim if succeeds { result.size == size }
 
   var out = List<u8>()
   out.reserve_exact(size)
   while description.read(edit @descriptions) is some(described) {
+    if depth == max_layers { fail Damage.malformed }
     gap = description.read_count(edit @gaps)
     if gap + described.layout.text_size() > size - out.size { fail Damage.malformed }
     @read_plain(gap, home, edit out)
 
     byte_count = described.layout.byte_count()
-    var bytes = List<u8>()
-    @read_plain(byte_count, home_for(byte_count), edit bytes)
+    bytes = @read_layer(byte_count, home_for(byte_count), depth + 1)
     stretch.spell(described, bytes, edit out)
   }
 

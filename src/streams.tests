@@ -5,7 +5,7 @@ test "the streams, worked by hand" {
   expect split("id=00112233445566FF;") == Streams {
     text: "id=;".bytes,
     gaps: [3],
-    descriptions: [0b01_001, 16, 0],
+    descriptions: [0b01_001, 16, 0, 0],
     short_values: [0x00, 0x11, 0x22, 0x33, 0x44, 0x55, 0x66, 0xff],
   }
 }
@@ -33,8 +33,48 @@ test "damaged descriptions never cause a panic" (pieces: List<Piece>, at: u16, b
 }
 
 test "a stretch is left alone if its description would cost all that it saves" {
-  // Sixteen digits save four bytes. The second gap takes one byte more to write than the first.
-  digits = "q83vEjRWeJCrze8S"
+  // Seventeen digits save five bytes. The second gap takes one byte more to write than the first.
+  digits = "q83vEjRWeJCrze8SA"
   expect split(" ".repeat(127) + digits).short_values.size == 12
   expect split(" ".repeat(128) + digits).short_values.size == 0
+}
+
+test "layers are found inside layers" {
+  picture = noise(300)
+  json = "\{\"owner\": \"{codec.hex(noise(20))}\", \"photo\": \"{codec.base64(picture)}\"}"
+  dump = "7\t\\\\x{codec.hex(json)}\n"
+  streams = split(dump)
+  expect streams.text == "7\t\\\\x\n".bytes
+  expect streams.short_values == noise(20)
+  expect streams.long_values == concat([`{"owner": "", "photo": "`, picture, `"}`])
+  expect streams.join(dump.size) == dump
+}
+
+fn in_hex(bytes: [u8], layers: Int) -> List<u8> {
+  if layers <= 0 { bytes } else { in_hex(codec.hex(bytes), layers - 1) }
+}
+
+test "unwrapping stops after four layers" {
+  layers = each(1..=6)
+  dump = in_hex(noise(70), layers)
+  streams = split(dump)
+  expect streams.long_values == in_hex(noise(70), layers - 4)
+  expect streams.join(dump.size) == dump
+}
+
+test "an archive can't make restoring go deeper than that" {
+  four = Streams {
+    gaps: [0, 0, 0, 0],
+    descriptions: [1, 32, 1, 16, 1, 8, 1, 4, 0, 0, 0, 0, 0],
+    short_values: "07".bytes,
+  }
+
+  five = Streams {
+    gaps: [0, 0, 0, 0, 0],
+    descriptions: [1, 32, 1, 16, 1, 8, 1, 4, 1, 2, 0, 0, 0, 0, 0, 0],
+    short_values: [7],
+  }
+
+  expect four.join(32) == in_hex([7], 5)
+  expect five.join(32) fails Damage.malformed
 }
