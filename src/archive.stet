@@ -11,6 +11,7 @@ import crc
 import parallel
 import ./block { BlockSize }
 import ./damage { Damage }
+import ./report { Report }
 
 const magic = "UNWRAP"
 const version: u8 = 1
@@ -27,12 +28,12 @@ pub fn pack<E>(
   fill: fn(edit List<u8>, Size) fails E,
   write: fn([u8]) fails E,
   block_size: BlockSize = block.max_size,
-) fails E {
+) -> Report fails E {
   require block_size > 0
 
   write(magic)
   write([version])
-  var checksum = u64(0)
+  var checksum = u64(0), counts = Report { archive_bytes: magic.size + 1 }
   loop {
     var batch = List<List<u8>>()
     while batch.size < batch_size {
@@ -46,12 +47,16 @@ pub fn pack<E>(
       checksum = crc.crc64(checksum, batch[i])
       write(header(batch[i].size, packed.body.size, checksum))
       write(packed.body)
+      counts.add(packed.counts)
+      counts.archive_bytes += header_size
     }
 
     if batch.size < batch_size { break }
   }
 
   write(header(0, 0, checksum))
+  counts.archive_bytes += header_size
+  counts
 }
 
 fn header(size: BlockSize, body_size: BlockSize, checksum: u64) -> List<u8> {

@@ -1,16 +1,23 @@
+import ./samples { Piece, dump_of }
+
 fn fill_from(source: [u8], edit at: Int, edit buffer: List<u8>, size: Size) {
   piece = source[at..].first_items(size - buffer.size)
   buffer.extend(piece)
   at += piece.size
 }
 
-fn packed(dump: [u8], block_size: BlockSize) -> List<u8> {
-  var at = 0, out = List<u8>()
+fn pack_into(dump: [u8], block_size: BlockSize, edit out: List<u8>) -> Report {
+  var at = 0
   pack(
     (edit buffer, size) => fill_from(dump, edit at, edit buffer, size),
     bytes => out.extend(bytes),
     block_size,
   )
+}
+
+fn packed(dump: [u8], block_size: BlockSize) -> List<u8> {
+  var out = List<u8>()
+  _ = pack_into(dump, block_size, edit out)
   out
 }
 
@@ -87,4 +94,16 @@ test "a later version or an oversized block is refused before it's read" {
   expect restored(concat(["UNWRAP", [2]])) fails :unknown_version
   expect restored(concat(["UNWRAP", [1], [0xff; 16]])) fails :malformed
   expect restored(concat(["UNWRAP", [1], header(5, 6, 0)])) fails :malformed
+}
+
+test "wrapped fields come back from many blocks, and the report adds up" (
+  pieces: List<Piece>,
+  size: u8,
+) {
+  dump = dump_of(pieces)
+  var archive = List<u8>()
+  counts = pack_into(dump, 20 + 8 * Int(size), edit archive)
+  expect restored(archive) == dump
+  expect counts.dump_bytes == dump.size and counts.archive_bytes == archive.size
+  expect dump.size - counts.wasted() + counts.description_bytes == counts.unwrapped_bytes
 }

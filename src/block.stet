@@ -13,13 +13,14 @@ import leb128
 import ./damage { Damage }
 import ./description
 import ./matcher
+import ./report { Report }
 import ./streams { Streams }
 
 pub const max_size = 8_000_000
 
 pub type BlockSize = Int where 0 <= it <= max_size
 
-pub data Packed { body: List<u8> }
+pub data Packed { body: List<u8>, counts: Report }
 
 pub fn pack(input: [u8]) -> Packed {
   require input.size <= max_size
@@ -27,7 +28,8 @@ pub fn pack(input: [u8]) -> Packed {
   claim restores_to(result.body, input)
   claim result.body.size <= input.size
 
-  separated = streams.split(input)
+  var counts = Report {}
+  separated = streams.split(input, edit counts)
   var body = List<u8>()
   write_stream(separated.text, :skimming, edit body)
   write_stream(separated.gaps, :every_byte, edit body)
@@ -38,7 +40,8 @@ pub fn pack(input: [u8]) -> Packed {
 
   // It's better for tonight's backup to fail than for next year's restore to.
   if not restores_to(body, input) { panic("a packed block doesn't restore to its input") }
-  Packed { body }
+  counts.archive_bytes = body.size
+  Packed { body, counts }
 }
 
 fn write_stream(stream: [u8], search: matcher.Search, edit body: List<u8>) {

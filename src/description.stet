@@ -18,12 +18,12 @@ import ./matcher
 pub type Count = Int where 0 <= it <= matcher.max_input
 
 // A UUID's dashes count as digits.
-pub table Alphabet | fixed_digits: Count? {
-  hex              | none
-  base64           | none
-  base64_url       | none
-  uuid             | identifier.uuid_size
-  ulid             | identifier.ulid_size
+pub table Alphabet | label: Str  | fixed_digits: Count? {
+  hex              | "hex"       | none
+  base64           | "base64"    | none
+  base64_url       | "base64url" | none
+  uuid             | "UUID"      | identifier.uuid_size
+  ulid             | "ULID"      | identifier.ulid_size
 }
 
 pub type Case =

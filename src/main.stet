@@ -3,19 +3,31 @@ import cli
 import io
 import ./archive
 import ./damage { Damage }
+import ./report { Report }
 
 // Compresses a database dump, turning its hex, base64 and identifiers back into bytes first.
 type Command =
-  | pack(Files)     // compress a dump
-  | restore(Files)  // get a dump back from its archive
+  | pack(Pack)        // compress a dump, and report what its wrappings wasted
+  | restore(Restore)  // get a dump back from its archive
 
-data Files {
-  input: cli.FileOrDash?,   // the file to read, in place of standard input
+data Pack {
+  dump: cli.FileOrDash?,    // the file to read, in place of standard input
   output: cli.FileOrDash?,  // the file to write, in place of standard output
+  quiet: Bool,              // don't print the report
+}
+
+data Restore {
+  archive: cli.FileOrDash?,  // the file to read, in place of standard input
+  output: cli.FileOrDash?,   // the file to write, in place of standard output
 }
 
 Command is cli.Cli
-Files is cli.Cli { input as "FILE", output as "-o --output" }
+
+Pack is cli.Cli {
+  dump as "DUMP", output as "-o --output", quiet as "-q --quiet"
+}
+
+Restore is cli.Cli { archive as "ARCHIVE", output as "-o --output" }
 
 const exit_damaged = 1
 const exit_trouble = 2
@@ -35,29 +47,36 @@ fn main() -> u8 {
 
 fn run(command: Command) {
   match command {
-    :pack(files) => {
-      var reader = files.open_input()
-      io.save_or_print(files.output?.path(), write => {
-        archive.pack((edit buffer, size) => fill(edit reader, edit buffer, size), write)
-      })
+    :pack(options) => {
+      counts = pack(options.dump?.path(), options.output?.path())
+      if not options.quiet { io.print_error(counts.text().trim_end()) }
     }
-    :restore(files) => {
-      var reader = files.open_input()
-      io.save_or_print(files.output?.path(), write => {
-        archive.restore((edit buffer, size) => fill(edit reader, edit buffer, size), write)
-      })
-    }
+    :restore(options) => restore(options.archive?.path(), options.output?.path())
   }
 }
 
-fn Files.open_input(self) -> io.Reader {
-  if @input?.path() is some(input)
-      and @output?.path() is some(output)
-      and io.is_same_file(input, output) {
+fn pack(input: Path?, output: Path?) -> Report {
+  var reader = open_input(input, output), counts = Report {}
+  io.save_or_print(output, write => {
+    counts = archive.pack((edit buffer, size) => fill(edit reader, edit buffer, size), write)
+  })
+
+  counts
+}
+
+fn restore(input: Path?, output: Path?) {
+  var reader = open_input(input, output)
+  io.save_or_print(output, write => {
+    archive.restore((edit buffer, size) => fill(edit reader, edit buffer, size), write)
+  })
+}
+
+fn open_input(input: Path?, output: Path?) -> io.Reader {
+  if input is some(from) and output is some(to) and io.is_same_file(from, to) {
     fail cli.invalid("unwrap", "the output would replace the input")
   }
 
-  io.reader_or_stdin(@input?.path())
+  io.reader_or_stdin(input)
 }
 
 // Appends input to `buffer` until it has `size` bytes, or the input ends.

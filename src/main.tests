@@ -72,3 +72,45 @@ test "whatever fails, restoring leaves the old file or the whole dump" with scen
 test "two runs that write one archive act as if one ran after the other" with scenarios {
   with_tool(() => check_concurrent("pack dump -o kept", "pack other -o kept"))
 }
+
+test "the report, worked by hand" with scenarios {
+  // The last field is the base64 of 32 hex digits.
+  row = [
+    "123e4567-e89b-12d3-a456-426614174000",
+    "01ARZ3NDEKTSV4RRFFQ69G5FAV",
+    "da39a3ee5e6b4b0d3255bfef95601890afd80709",
+    "q83vEjRWeJCb7Tk2LxPw0A-_Zm9vYmFy",
+    "OWUxMDdkOWQzNzJiYjY4MjZiZDgxZDM1NDJhNDE5ZDY=",
+  ].join("\t")
+
+  expected = """
+    wrapping   stretches  nested  as text  as bytes  wasted  of dump
+    hex                2       1       72        36      36    19.8%
+    base64             1       0       44        32      12     6.6%
+    base64url          1       0       32        24       8     4.4%
+    UUID               1       0       36        16      20    11.0%
+    ULID               1       0       26        16      10     5.5%
+
+    dump                  182  100.0%
+    - wasted by wrapping   86   47.3%
+    + descriptions         24   13.2%
+    = unwrapped           120   65.9%
+    archive               176   96.7%
+
+    """
+
+  with_tool(() => {
+    expect run_command("pack -o archive", input: row) == CommandResult { stderr: expected }
+    expect read_file_bytes("archive")?.size == 176
+    expect run_command("restore archive") == CommandResult { stdout: row }
+    expect run_command("pack -q -o archive", input: row) == CommandResult {}
+  })
+}
+
+test "an empty dump has a report with no percentages, and comes back" with scenarios {
+  with_tool(() => {
+    result = run_command("pack -o archive")
+    expect result.exit_code == 0 and result.stderr.ends_with("archive               23  -\n")
+    expect run_command("restore archive") == CommandResult {}
+  })
+}

@@ -7,6 +7,7 @@ import cursor { Cursor }
 import leb128
 import ./damage { Damage }
 import ./description { Count }
+import ./report { Report, Tally }
 import ./scanner
 import ./stretch
 
@@ -37,16 +38,19 @@ pub fn Streams.size(self) -> Int {
   @text.size + @gaps.size + @descriptions.size + @short_values.size + @long_values.size
 }
 
-pub fn split(block: [u8]) -> Streams {
+pub fn split(block: [u8], edit counts: Report) -> Streams {
   // The one byte more is the end mark.
   claim result.size() <= block.size + 1
 
   var streams = Streams {}
-  streams.add_layer(block, :text, 0)
+  streams.add_layer(block, :text, 0, edit counts)
+  counts.dump_bytes += block.size
+  counts.description_bytes += streams.gaps.size + streams.descriptions.size
+  counts.unwrapped_bytes += streams.size()
   streams
 }
 
-fn Streams.add_layer(edit self, text: [u8], home: Home, depth: Depth) {
+fn Streams.add_layer(edit self, text: [u8], home: Home, depth: Depth, edit counts: Report) {
   claim @size() <= (old self).size() + text.size + 1
 
   // At the deepest layer, nothing more is unwrapped.
@@ -60,8 +64,17 @@ fn Streams.add_layer(edit self, text: [u8], home: Home, depth: Depth) {
     if not @describe(decoded, start - written, end - start) { continue }
 
     @add_plain(text[written..start], home)
-    @add_layer(decoded.bytes, home_for(decoded.bytes.size), depth + 1)
+    @add_layer(decoded.bytes, home_for(decoded.bytes.size), depth + 1, edit counts)
     written = end
+
+    tally = Tally {
+      stretches: 1,
+      nested: Int(depth > 0),
+      text_bytes: end - start,
+      decoded_bytes: decoded.bytes.size,
+    }
+
+    counts.count(decoded.description.layout.alphabet, tally)
   }
 
   @add_plain(text[written..], home)

@@ -1,8 +1,13 @@
 import codec
 import ./samples { Piece, dump_of, noise }
 
+fn streams_of(block: [u8]) -> Streams {
+  var counts = Report {}
+  split(block, edit counts)
+}
+
 test "the streams, worked by hand" {
-  expect split("id=00112233445566FF;") == Streams {
+  expect streams_of("id=00112233445566FF;") == Streams {
     text: "id=;".bytes,
     gaps: [3],
     descriptions: [0b01_001, 16, 0, 0],
@@ -12,21 +17,21 @@ test "the streams, worked by hand" {
 
 test "joining undoes splitting" (pieces: List<Piece>) {
   dump = dump_of(pieces)
-  expect split(dump).join(dump.size) == dump
+  expect streams_of(dump).join(dump.size) == dump
 }
 
 test "short and long values are kept apart" {
-  streams = split("{codec.hex(noise(64))},{codec.hex(noise(65))}")
+  streams = streams_of("{codec.hex(noise(64))},{codec.hex(noise(65))}")
   expect streams.short_values == noise(64) and streams.long_values == noise(65)
 }
 
 test "a stretch that overruns its block is refused" {
-  expect split("id=00112233445566FF").join(18) fails Damage.malformed
+  expect streams_of("id=00112233445566FF").join(18) fails Damage.malformed
 }
 
 test "damaged descriptions never cause a panic" (pieces: List<Piece>, at: u16, byte: u8) {
   dump = dump_of(pieces)
-  var streams = split(dump)
+  var streams = streams_of(dump)
   streams.descriptions[Int(at) % streams.descriptions.size] = byte
   joined = streams.join(dump.size) catch _ { return }
   expect joined.size == dump.size
@@ -35,15 +40,15 @@ test "damaged descriptions never cause a panic" (pieces: List<Piece>, at: u16, b
 test "a stretch is left alone if its description would cost all that it saves" {
   // Seventeen digits save five bytes. The second gap takes one byte more to write than the first.
   digits = "q83vEjRWeJCrze8SA"
-  expect split(" ".repeat(127) + digits).short_values.size == 12
-  expect split(" ".repeat(128) + digits).short_values.size == 0
+  expect streams_of(" ".repeat(127) + digits).short_values.size == 12
+  expect streams_of(" ".repeat(128) + digits).short_values.size == 0
 }
 
 test "layers are found inside layers" {
   picture = noise(300)
   json = "\{\"owner\": \"{codec.hex(noise(20))}\", \"photo\": \"{codec.base64(picture)}\"}"
   dump = "7\t\\\\x{codec.hex(json)}\n"
-  streams = split(dump)
+  streams = streams_of(dump)
   expect streams.text == "7\t\\\\x\n".bytes
   expect streams.short_values == noise(20)
   expect streams.long_values == concat([`{"owner": "", "photo": "`, picture, `"}`])
@@ -57,7 +62,7 @@ fn in_hex(bytes: [u8], layers: Int) -> List<u8> {
 test "unwrapping stops after four layers" {
   layers = each(1..=6)
   dump = in_hex(noise(70), layers)
-  streams = split(dump)
+  streams = streams_of(dump)
   expect streams.long_values == in_hex(noise(70), layers - 4)
   expect streams.join(dump.size) == dump
 }

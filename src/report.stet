@@ -1,0 +1,75 @@
+// Counts what each kind of wrapping wasted, and lays that out as a table.
+import unicode
+import ./description { Alphabet }
+
+pub data Tally {
+  stretches: Int = 0,
+  nested: Int = 0,  // how many of them were inside another stretch
+  text_bytes: Int = 0,
+  decoded_bytes: Int = 0,
+}
+
+pub fn Tally.wasted(self) -> Int { @text_bytes - @decoded_bytes }
+
+fn Tally.add(edit self, other: Tally) {
+  @stretches += other.stretches
+  @nested += other.nested
+  @text_bytes += other.text_bytes
+  @decoded_bytes += other.decoded_bytes
+}
+
+pub data Report {
+  by_alphabet: [Tally; Alphabet.all.size] = [Tally {}; Alphabet.all.size],
+  dump_bytes: Int = 0,
+  description_bytes: Int = 0,
+  unwrapped_bytes: Int = 0,  // all that was given to the matcher
+  archive_bytes: Int = 0,
+}
+
+pub fn Report.count(edit self, alphabet: Alphabet, tally: Tally) {
+  @by_alphabet[Int(alphabet)].add(tally)
+}
+
+pub fn Report.add(edit self, other: Report) {
+  for alphabet in Alphabet.all { @count(alphabet, other.by_alphabet[Int(alphabet)]) }
+  @dump_bytes += other.dump_bytes
+  @description_bytes += other.description_bytes
+  @unwrapped_bytes += other.unwrapped_bytes
+  @archive_bytes += other.archive_bytes
+}
+
+// An inner stretch's text is part of what the outer one decoded to, so nothing is counted twice.
+pub fn Report.wasted(self) -> Int { @by_alphabet.sum(tally => tally.wasted()) }
+
+pub fn Report.text(self) -> Text {
+  var kinds: List<List<Text>> = [
+    ["wrapping", "stretches", "nested", "as text", "as bytes", "wasted", "of dump"],
+  ]
+  for alphabet in Alphabet.all {
+    tally = @by_alphabet[Int(alphabet)]
+    var row: List<Text> = [alphabet.label]
+    for number in [tally.stretches, tally.nested, tally.text_bytes, tally.decoded_bytes] {
+      row.push(number.with_commas())
+    }
+
+    kinds.push(row + @with_share(tally.wasted()))
+  }
+
+  totals = [
+    @total_row("dump", @dump_bytes),
+    @total_row("- wasted by wrapping", @wasted()),
+    @total_row("+ descriptions", @description_bytes),
+    @total_row("= unwrapped", @unwrapped_bytes),
+    @total_row("archive", @archive_bytes),
+  ]
+
+  alignments: List<unicode.Align> = [:left, :right, :right, :right, :right, :right, :right]
+  "{unicode.format_table(kinds, alignments)}\n{unicode.format_table(totals, alignments)}"
+}
+
+fn Report.total_row(self, label: Text, bytes: Int) -> List<Text> { [label] + @with_share(bytes) }
+
+fn Report.with_share(self, bytes: Int) -> List<Text> {
+  if @dump_bytes == 0 { return [bytes.with_commas(), "-"] }
+  [bytes.with_commas(), "{(100.0 * F64(bytes) / F64(@dump_bytes)).to_fixed(1)}%"]
+}
