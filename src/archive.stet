@@ -12,6 +12,7 @@ import parallel
 import ./block { BlockSize }
 import ./damage { Damage }
 import ./report { Report }
+import ./scanner
 
 const magic = "UNWRAP"
 const version: u8 = 1
@@ -34,12 +35,14 @@ pub fn pack<E>(
   write(magic)
   write([version])
   var checksum = u64(0), counts = Report { archive_bytes: magic.size + 1 }
+  var carried = List<u8>()
   loop {
     var batch = List<List<u8>>()
     while batch.size < batch_size {
-      var input = List<u8>()
+      var input = carried.take()
       fill(edit input, block_size)
       if input.is_empty() { break }
+      if input.size == block_size { carried = input.split_off(scanner.cut_point(input)) }
       batch.push(input)
     }
 

@@ -1,4 +1,5 @@
-import ./samples { Piece, dump_of }
+import codec
+import ./samples { Piece, dump_of, noise, uuid_for }
 
 fn fill_from(source: [u8], edit at: Int, edit buffer: List<u8>, size: Size) {
   piece = source[at..].first_items(size - buffer.size)
@@ -49,7 +50,9 @@ test "restoring undoes packing, and only headers are added" (dump: List<u8>, siz
   block_size = Int(size) + 1
   archive = packed(dump, block_size)
   expect restored(archive) == dump
-  expect archive.size <= 23 + dump.size + 16 * dump.size.ceil_div(block_size)
+
+  // Every block but the last is more than half full.
+  expect archive.size <= 23 + dump.size + 16 * dump.size.ceil_div(block_size / 2 + 1)
 }
 
 test "a dump may end at the edge of a block or of a batch" {
@@ -106,4 +109,20 @@ test "wrapped fields come back from many blocks, and the report adds up" (
   expect restored(archive) == dump
   expect counts.dump_bytes == dump.size and counts.archive_bytes == archive.size
   expect dump.size - counts.wasted() + counts.description_bytes == counts.unwrapped_bytes
+}
+
+test "blocks end between values" {
+  dump = List.filled_by(50, i => uuid_for(i)).join("\t")
+  var archive = List<u8>()
+  expect pack_into(dump, 100, edit archive).wasted() == 50 * 20
+  expect restored(archive) == dump.bytes
+}
+
+test "a value that's longer than a block keeps its inner layer" {
+  picture = noise(3000)
+  dump = "1\t\\\\x{codec.hex(codec.base64(picture))}\n"
+  var archive = List<u8>()
+  expect pack_into(dump, each(2100..2104), edit archive).wasted() == 8000 - 3000
+  expect archive.contains(picture.last_items(100))
+  expect restored(archive) == dump.bytes
 }

@@ -55,6 +55,24 @@ pub fn next(text: [u8], from: Size) -> Found? {
   }
 }
 
+// Says where to end a block, given the most text that it could hold. A cut inside a group of digits
+// would shift every byte after it, which hides both inner layers and repeats.
+pub fn cut_point(text: [u8]) -> Size {
+  require 0 < text.size <= matcher.max_input
+
+  claim text.size / 2 < result <= text.size
+
+  var run_start = text.size
+  while run_start > 0 and is_run_character(text[run_start - 1]) { run_start -= 1 }
+  if run_start > text.size / 2 { return run_start }
+
+  // The last run is too long to leave for the next block. Cutting a multiple of 4^4 digits from
+  // its start keeps the groups whole in four layers of hex or base64.
+  found = next(text, run_start) else return text.size
+  cut = text.size - (text.size - found.start).floor_mod(256)
+  if cut > text.size / 2 { cut } else { text.size }
+}
+
 // The letter of an escape such as \n isn't part of the run that follows it.
 fn after_escape(text: [u8], start: Size) -> Size {
   is_escape = start > 0 and text[start - 1] == '\\' and text[start] is 'n' | 'r' | 't' | 'x'
