@@ -126,3 +126,11 @@ test "a value that's longer than a block keeps its inner layer" {
   expect archive.contains(picture.last_items(100))
   expect restored(archive) == dump.bytes
 }
+
+test "a block doesn't end in the middle of an escaped line break" {
+  picture = noise(1200)
+  dump = codec.base64_wrapped(picture, 76, `\n`)
+  archive = packed(dump, each(1010..1018))
+  expect archive.contains(picture.last_items(100))
+  expect restored(archive) == dump.bytes
+}

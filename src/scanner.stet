@@ -64,7 +64,10 @@ pub fn cut_point(text: [u8]) -> Size {
 
   var run_start = text.size
   while run_start > 0 and is_run_character(text[run_start - 1]) { run_start -= 1 }
-  if run_start > text.size / 2 { return run_start }
+
+  // An escape such as \n goes into the next block whole, or its letter would pass for a digit.
+  before_escape = run_start - Int(text[..run_start].ends_with(`\`))
+  if before_escape > text.size / 2 { return before_escape }
 
   // The last run is too long to leave for the next block. Cutting a multiple of 4^4 digits from
   // its start keeps the groups whole in four layers of hex or base64.
