@@ -31,7 +31,7 @@ pub fn pack(input: [u8]) -> Packed {
   var counts = Report {}
   separated = streams.split(input, edit counts)
   var body = List<u8>()
-  write_stream(separated.text, :skimming, edit body)
+  write_stream(separated.text, :every_byte, edit body)
   write_stream(separated.gaps, :every_byte, edit body)
   write_stream(separated.descriptions, :every_byte, edit body)
   write_stream(separated.short_values, :every_byte, edit body)

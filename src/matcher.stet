@@ -20,6 +20,7 @@ const max_hash_bits = 17
 
 // How many bytes may pass without a repeat before a skimming search starts to skim.
 const patience = 256
+const max_skip = 64
 
 // Short copies move this many bytes at once, and so may write past their end.
 const stride = 16
@@ -69,12 +70,12 @@ fn hash(word: u64, bits: Int) -> Int {
   Int((key(word) *% 0x9e37_79b1_85eb_ca87) >> (64 - bits))
 }
 
-// Skips to the next byte whose low five bits are zero, or to the last few bytes. Since the contents
-// choose these places, two copies of a picture are tried at the same ones, as they wouldn't be with
-// a fixed step. Spaces and zeros are among them, so the search wakes up when the noise ends.
+// Skips to the next byte whose low five bits are zero. Since the contents choose these places, two
+// copies of a picture are tried at the same ones, as they wouldn't be with a fixed step. Some data
+// has no such bytes, so a skip is kept short enough to notice when the noise ends.
 fn next_anchor(input: [u8], from: Size) -> Size {
   var at = from
-  while at + 8 <= input.size {
+  while at + 8 <= input.size and at - from < max_skip {
     low_bits = input.load_le64(at) & 0x1f1f_1f1f_1f1f_1f1f
     zeros = (low_bits -% 0x0101_0101_0101_0101) & 0x8080_8080_8080_8080
     if zeros != 0 { return at + zeros.trailing_zeros() / 8 }

@@ -71,3 +71,8 @@ test "steps that reach outside the input or the output are refused" {
   expect expand([0x10, 'a', 2, 0, 0, 0], 5) fails :malformed
   expect expand([0xf0, 0xff, 0xff, 0xff, 0xff, 0x7f], 5) fails :malformed
 }
+
+test "skimming ends after the noise, even if what follows has no anchors" {
+  input = noise(1000) + each([u8(0xff)].repeat(6000), "17\t42\n".bytes.repeat(1000))
+  expect compressed(input, :skimming).size < 1600
+}
