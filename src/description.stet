@@ -99,6 +99,8 @@ fn Layout.write_lines(self, edit out: List<u8>) {
 
 // Returns none at an end mark.
 pub fn read(edit input: Cursor) -> Description? fails Damage | cursor.Error {
+  claim never panics
+
   first = input.u8()
   if first == end_mark { return none }
 

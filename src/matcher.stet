@@ -113,6 +113,7 @@ fn put_literals(literals: [u8], low_half: u8, edit out: List<u8>) {
 
 // Undoes `compress`, given the size of what was compressed.
 pub fn expand(packed: [u8], size: InputSize) -> List<u8> fails Damage {
+  claim never panics
   claim if succeeds { result.size == size }
 
   var out = List.filled(size + stride, u8(0))

@@ -9,7 +9,7 @@ pub data Tally {
   decoded_bytes: Int = 0,
 }
 
-pub fn Tally.wasted(self) -> Int { @text_bytes - @decoded_bytes }
+fn Tally.wasted(self) -> Int { @text_bytes - @decoded_bytes }
 
 fn Tally.add(edit self, other: Tally) {
   @stretches += other.stretches
@@ -27,6 +27,8 @@ pub data Report {
 }
 
 pub fn Report.count(edit self, alphabet: Alphabet, tally: Tally) {
+  claim @exact_waste() == (old self).exact_waste() + tally.text_bytes - tally.decoded_bytes
+
   @by_alphabet[Int(alphabet)].add(tally)
 }
 
@@ -39,7 +41,16 @@ pub fn Report.add(edit self, other: Report) {
 }
 
 // An inner stretch's text is part of what the outer one decoded to, so nothing is counted twice.
-pub fn Report.wasted(self) -> Int { @by_alphabet.sum(tally => tally.wasted()) }
+pub fn Report.wasted(self) -> Int {
+  claim result == @exact_waste()
+
+  @by_alphabet.sum(tally => tally.wasted())
+}
+
+// The same total for claims to use, since it can't overflow.
+pub spec fn Report.exact_waste(self) -> Int {
+  @by_alphabet.sum(tally => tally.text_bytes - tally.decoded_bytes)
+}
 
 pub fn Report.text(self) -> Text {
   var kinds: List<List<Text>> = [

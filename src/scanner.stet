@@ -35,14 +35,18 @@ const max_indent = 32
 
 pub data Found { start: Size, end: Size, layout: Layout }
 
+spec fn Found.lies_in(self, from: Int, to: Int) -> Bool { from <= @start < @end <= to }
+
 // Returns the first stretch that starts at `from` or later.
 pub fn next(text: [u8], from: Size) -> Found? {
   require from <= text.size <= matcher.max_input
 
-  tested claim if result is some(found) { from <= found.start < found.end <= text.size }
+  claim if result is some(found) { found.lies_in(from, text.size) }
 
   var at = from
   loop {
+    invariant at >= from
+
     start = after_escape(text, try find_run(text, at))
     head_end = text.first_items(start + head_size).skip(start, run_characters)
     uuid = uuid_in_run(text[..head_end], start)
@@ -84,6 +88,8 @@ fn after_escape(text: [u8], start: Size) -> Size {
 
 // Looks at 64 bytes at a time, with a bit for each.
 simd fn find_run(text: [u8], from: Size) -> Size? {
+  claim if result is some(start) { start >= from }
+
   var at = from
   while at + 64 <= text.size {
     var starts = u64(run_characters_at(text, at)) | (u64(run_characters_at(text, at + 32)) << 32)
@@ -118,6 +124,8 @@ inline fn find_run_of(text: [u8], from: Size, set: AsciiSet) -> Size? {
 }
 
 fn uuid_in_run(text: [u8], run_start: Size) -> Found? {
+  claim if result is some(found) { found.lies_in(run_start, text.size) }
+
   for start in run_start..=text.size - identifier.uuid_size {
     end = start + identifier.uuid_size
     if text[start + 8] == '-' and is_uuid(text[start..end]) {
@@ -137,6 +145,8 @@ fn is_uuid(text: [u8]) -> Bool {
 // A ULID has no dashes to know it by. So it has to be all of its run, or follow a prefix such as
 // user_, and have its letters in one case.
 fn ulid_in_run(text: [u8], run_start: Size) -> Found? {
+  claim if result is some(found) { found.lies_in(run_start, text.size) }
+
   start = text.size - identifier.ulid_size
   if start < run_start or text.size - run_start == head_size { return none }
   if start > run_start and text[start - 1] is not ('_' | '-' | '/') { return none }
@@ -150,6 +160,8 @@ fn ulid_in_run(text: [u8], run_start: Size) -> Found? {
 
 // Hex may be only part of its run, as in 0x5f3a…, user_5f3a… or a path.
 fn hex_in_run(text: [u8], run_start: Size, head_end: Size) -> Found? {
+  claim if result is some(found) { found.lies_in(run_start, text.size) }
+
   start = try find_run_of(text[..head_end], run_start, hex_digits)
   end = text[..head_end].skip(start, hex_digits)
 
@@ -167,6 +179,8 @@ fn hex_in_run(text: [u8], run_start: Size, head_end: Size) -> Found? {
 }
 
 fn base64_in_run(text: [u8], start: Size, head_end: Size) -> Found? {
+  claim if result is some(found) { found.lies_in(start, text.size) }
+
   if not (looks_like_base64(text[start..head_end]) or text[head_end..].starts_with("==")) {
     return none
   }
@@ -174,7 +188,7 @@ fn base64_in_run(text: [u8], start: Size, head_end: Size) -> Found? {
   standard = stretch_at(text, start, :base64, base64_digits)
   url_safe = stretch_at(text, start, :base64_url, base64_url_digits)
   longest = if url_safe.end > standard.end { url_safe } else { standard }
-  if longest.layout.digits >= min_run { longest } else { none }
+  if longest.end - start >= min_run { longest } else { none }
 }
 
 // Any long name is valid base64, but decoding it would hide its words from the matcher. Two in five
@@ -186,6 +200,8 @@ fn looks_like_base64(head: [u8]) -> Bool {
 
 // Follows the digits over as many lines as they take.
 inline fn stretch_at(text: [u8], start: Size, alphabet: Alphabet, digits: AsciiSet) -> Found {
+  claim result.start == start and text.skip(start, digits) <= result.end <= text.size
+
   var end = text.skip(start, digits)
   var width = end - start
   var layout = Layout { alphabet, digits: width }

@@ -38,9 +38,14 @@ pub fn Streams.size(self) -> Int {
   @text.size + @gaps.size + @descriptions.size + @short_values.size + @long_values.size
 }
 
+spec fn Streams.kept_size(self) -> Int { @text.size + @short_values.size + @long_values.size }
+
 pub fn split(block: [u8], edit counts: Report) -> Streams {
   // The one byte more is the end mark.
   claim result.size() <= block.size + 1
+
+  // Every byte of the block is either kept or reported as wasted.
+  claim result.kept_size() + counts.exact_waste() == block.size + (old counts).exact_waste()
 
   var streams = Streams {}
   streams.add_layer(block, :text, 0, edit counts)
@@ -51,20 +56,29 @@ pub fn split(block: [u8], edit counts: Report) -> Streams {
 }
 
 fn Streams.add_layer(edit self, text: [u8], home: Home, depth: Depth, edit counts: Report) {
+  decreases max_layers - depth
+
   claim @size() <= (old self).size() + text.size + 1
+  claim @kept_size() + counts.exact_waste()
+    == (old self).kept_size() + (old counts).exact_waste() + text.size
 
   // At the deepest layer, nothing more is unwrapped.
   claim if depth == max_layers { @descriptions == old @descriptions + [description.end_mark] }
 
+  spec accounted = @kept_size() + counts.exact_waste()
   var written: Size = 0, scanned: Size = 0
   while depth < max_layers {
+    invariant @kept_size() + counts.exact_waste() == accounted + written
+
     scanner.Found { start, end, layout } = scanner.next(text, scanned) else break
     scanned = end
     decoded = stretch.decode(text[start..end], layout) else continue
     if not @describe(decoded, start - written, end - start) { continue }
 
     @add_plain(text[written..start], home)
+    prove @kept_size() + counts.exact_waste() == accounted + start
     @add_layer(decoded.bytes, home_for(decoded.bytes.size), depth + 1, edit counts)
+    prove @kept_size() + counts.exact_waste() == accounted + start + decoded.bytes.size
     written = end
 
     tally = Tally {
@@ -90,6 +104,8 @@ fn Streams.describe(edit self, decoded: stretch.Decoded, gap: Size, text_size: S
     self == old self
   }
 
+  claim @kept_size() == (old self).kept_size()
+
   // The surest way to know what a description costs is to write it.
   (gaps_size, descriptions_size) = (@gaps.size, @descriptions.size)
   leb128.put(edit @gaps, u64(gap))
@@ -105,6 +121,8 @@ fn Streams.describe(edit self, decoded: stretch.Decoded, gap: Size, text_size: S
 }
 
 fn Streams.add_plain(edit self, bytes: [u8], home: Home) {
+  claim @kept_size() == (old self).kept_size() + bytes.size
+
   match home {
     :text => @text.extend(bytes)
     :short_values => @short_values.extend(bytes)
@@ -137,6 +155,8 @@ pub fn Streams.join(self, size: Count) -> List<u8> fails Damage | cursor.Error {
 
 fn Readers.read_layer(edit self, size: Count, home: Home, depth: Depth) -> List<u8>
     fails Damage | cursor.Error {
+  decreases max_layers - depth
+
   claim if succeeds { result.size == size }
 
   var out = List<u8>()
