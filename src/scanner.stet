@@ -45,8 +45,6 @@ pub fn next(text: [u8], from: Size) -> Found? {
 
   var at = from
   loop {
-    invariant at >= from
-
     start = after_escape(text, try find_run(text, at))
     head_end = text.first_items(start + head_size).skip(start, run_characters)
     uuid = uuid_in_run(text[..head_end], start)

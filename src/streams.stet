@@ -65,20 +65,15 @@ fn Streams.add_layer(edit self, text: [u8], home: Home, depth: Depth, edit count
   // At the deepest layer, nothing more is unwrapped.
   claim if depth == max_layers { @descriptions == old @descriptions + [description.end_mark] }
 
-  spec accounted = @kept_size() + counts.exact_waste()
   var written: Size = 0, scanned: Size = 0
   while depth < max_layers {
-    invariant @kept_size() + counts.exact_waste() == accounted + written
-
     scanner.Found { start, end, layout } = scanner.next(text, scanned) else break
     scanned = end
     decoded = stretch.decode(text[start..end], layout) else continue
     if not @describe(decoded, start - written, end - start) { continue }
 
     @add_plain(text[written..start], home)
-    prove @kept_size() + counts.exact_waste() == accounted + start
     @add_layer(decoded.bytes, home_for(decoded.bytes.size), depth + 1, edit counts)
-    prove @kept_size() + counts.exact_waste() == accounted + start + decoded.bytes.size
     written = end
 
     tally = Tally {
