@@ -134,3 +134,23 @@ test "a block doesn't end in the middle of an escaped line break" {
   expect archive.contains(picture.last_items(100))
   expect restored(archive) == dump.bytes
 }
+
+// Backups outlive releases, so this archive has to stay readable. It has every part of the format.
+test "an archive of version 1 still restores" {
+  stored = [
+    "554e5752415001ed000000a5000000281bd478e35ef61b090a90090930780a090a2727070870000103010102",
+    "002325f01404000d00311b9108200060000320000c00e2421001020d0a021c0118012131600000006d63fc36",
+    "123e4567e89b12d3a45642661417400001563e3ab5d3d6764c61efb99302bd5bda39a3ee5e6b4b0d3255bfef",
+    "95abcdef12345678909bed39362f13f0d00fbf666f6f6261728a00f0099e107d9d372bb6826bd81d3542a419",
+    "d69e107d9d372bb6820001000000000000000000281bd478e35ef61b",
+  ]
+
+  dump = [
+    "123e4567-e89b-12d3-a456-426614174000\t01ARZ3NDEKTSV4RRFFQ69G5FAV\t0xDa39A3eE5e6B4b0d3255bFef956",
+    "q83vEjRWeJCb7Tk2LxPw0A-_Zm9vYmFy\t123E4567-E89B-12D3-A456-426614174000",
+    "'OWUxMDdkOWQzNzJiYjY4MjZiZDgx\r\nZDM1NDJhNDE5ZDY5ZTEwN2Q5\r\nZDM3MmJiNjgyNh='",
+  ]
+
+  archive = codec.from_hex(stored.join("")) else panic("the sample isn't hex")
+  expect restored(archive) == dump.join("\n").bytes
+}

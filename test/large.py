@@ -1,0 +1,72 @@
+#!/usr/bin/env python3
+"""Runs dumps of several blocks through the built program, with Python's encoders as a reference."""
+import base64
+import json
+import os
+import random
+import re
+import subprocess
+import uuid
+
+BLOCK = 8_000_000
+rng = random.Random(1)
+
+
+def run(command, data):
+    # Each run takes about a second. The limit is there to catch a scan that has become quadratic.
+    arguments = [os.environ["PROGRAM"], command]
+    return subprocess.run(arguments, input=data, capture_output=True, check=True, timeout=120)
+
+
+def round_trip(dump):
+    """Returns the archive's size, and the numbers in each row of the report."""
+    packed = run("pack", dump)
+    assert run("restore", packed.stdout).stdout == dump
+    rows = [re.split(" {2,}", line) for line in packed.stderr.decode().splitlines()]
+    report = {row[0]: [int(cell.replace(",", "")) for cell in row[1:-1]] for row in rows[1:]}
+    assert report["dump"] == [len(dump)] and report["archive"] == [len(packed.stdout)]
+    return len(packed.stdout), report
+
+
+def in_json(picture):
+    return json.dumps({"photo": base64.encodebytes(picture).decode()}).encode()
+
+
+# Each picture appears in four spellings, and should cost little more than its own size.
+rows = []
+for _ in range(300):
+    picture = rng.randbytes(20_000)
+    fields = [
+        str(uuid.UUID(bytes=rng.randbytes(16))).encode(),
+        b"0x" + base64.b16encode(picture),
+        base64.urlsafe_b64encode(picture),
+        in_json(picture),
+        rb"\\x" + in_json(picture).hex().encode(),
+    ]
+    rows.append(b"\t".join(fields) + b"\n")
+size, report = round_trip(b"".join(rows))
+assert size < 300 * 20_000 * 1.03, size
+assert report["UUID"] == [300, 0, 300 * 36, 300 * 16, 300 * 20], report
+
+# One value that fills several blocks.
+size, _ = round_trip(base64.b16encode(base64.b64encode(rng.randbytes(BLOCK))))
+assert size < BLOCK + 500, size
+
+# Noise gains only its headers.
+size, _ = round_trip(rng.randbytes(BLOCK + 1))
+assert size == BLOCK + 1 + 23 + 2 * 16, size
+
+# Full blocks of what's hardest on the scanner and the descriptions.
+for unit in [
+    b"\0",
+    b"3",
+    b"AAAAB",
+    b"+-",
+    b"Zz+Zz-",
+    b"aBcDeF01",
+    b"0123456789abcdef ",
+    b"0123456789abcdef\na\n",
+    b"123e4567-e89b-12d3-a456-426614174000",
+]:
+    size, _ = round_trip(unit * (BLOCK // len(unit) + 1))
+    assert size < 1000, (unit, size)
