@@ -16,3 +16,17 @@
 5. Memory stays bounded, however large my dump is and whatever an archive says of itself.
 6. A damaged archive is refused, and a run that fails never costs me a file that I had.
 7. The report adds up: what it calls wasted is what unwrapping really removed.
+
+## Other rules that a user would notice
+- A stretch needs at least 16 digits on its first line, or 32 if they're all decimal.
+- Base64 is told from a long name by its share of capitals, so a few short tokens stay as text.
+- Base64 with none of `+ / - _` is reported as base64, and not as base64url.
+- A line break may be LF or CR LF, plain or escaped once or twice with backslashes, with up to 32
+  spaces of indentation. A stretch ends where the kind of break changes, or at another escape such
+  as `\/`.
+- Padding, a UUID's dashes and the line breaks inside a stretch count as waste.
+- `-o` replaces an existing file without asking, but refuses to replace the named input.
+- A run that's killed leaves a hidden temporary file beside the `-o` file. The next run that writes
+  that file removes it.
+- Restoring a damaged archive to standard output may print a correct start of the dump before it
+  fails. Two archives joined end to end are refused.
