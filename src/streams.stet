@@ -56,8 +56,7 @@ pub fn split(block: [u8], edit counts: Report) -> Streams {
 }
 
 fn Streams.add_layer(edit self, text: [u8], home: Home, depth: Depth, edit counts: Report) {
-  decreases max_layers - depth
-
+  claim before Streams.add_layer(depth: inner) { depth < inner <= max_layers }
   claim @size() <= (old self).size() + text.size + 1
   claim @kept_size() + counts.exact_waste()
     == (old self).kept_size() + (old counts).exact_waste() + text.size
@@ -150,8 +149,7 @@ pub fn Streams.join(self, size: Count) -> List<u8> fails Damage | cursor.Error {
 
 fn Readers.read_layer(edit self, size: Count, home: Home, depth: Depth) -> List<u8>
     fails Damage | cursor.Error {
-  decreases max_layers - depth
-
+  claim before Readers.read_layer(depth: inner) { depth < inner <= max_layers }
   claim if succeeds { result.size == size }
 
   var out = List<u8>()
