@@ -25,6 +25,7 @@
   spaces of indentation. A stretch ends where the kind of break changes, or at another escape such
   as `\/`.
 - Padding, a UUID's dashes and the line breaks inside a stretch count as waste.
+- A block that packing wouldn't shrink is stored as it is, and the report counts no stretch in it.
 - `-o` replaces an existing file without asking, but refuses to replace the named input.
 - A run that's killed leaves a hidden temporary file beside the `-o` file. The next run that writes
   that file removes it.

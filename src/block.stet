@@ -13,7 +13,7 @@ import leb128
 import ./damage { Damage }
 import ./description
 import ./matcher
-import ./report { Report }
+import ./report { Report, Tally }
 import ./streams { Streams }
 
 pub const max_size = 8_000_000
@@ -28,6 +28,15 @@ pub fn pack(input: [u8]) -> Packed {
   claim restores_to(result.body, input)
   claim result.body.size <= input.size
 
+  // The report has this block's real sizes, and they add up.
+  claim result.counts.dump_bytes == input.size and result.counts.archive_bytes == result.body.size
+  claim result.counts.adds_up()
+
+  // Nothing is called wasted in a block that the archive holds as it is.
+  claim if result.body == input {
+    every tally in result.counts.by_alphabet { tally == Tally {} }
+  }
+
   var counts = Report {}
   separated = streams.split(input, edit counts)
   var body = List<u8>()
@@ -36,7 +45,10 @@ pub fn pack(input: [u8]) -> Packed {
   write_stream(separated.descriptions, :every_byte, edit body)
   write_stream(separated.short_values, :every_byte, edit body)
   write_stream(separated.long_values, :skimming, edit body)
-  if body.size >= input.size { body = copy input }
+  if body.size >= input.size {
+    body = copy input
+    counts = Report { dump_bytes: input.size, unwrapped_bytes: input.size }
+  }
 
   // It's better for tonight's backup to fail than for next year's restore to.
   if not restores_to(body, input) { panic("a packed block doesn't restore to its input") }

@@ -8,6 +8,16 @@ test "restoring undoes packing" (input: List<u8>, copies: u8) {
 
 test "noise is stored as it is" { expect pack(noise(500)).body == noise(500) }
 
+test "a block that's stored as it is has nothing counted as wasted" {
+  uuid = "123e4567-e89b-12d3-a456-426614174000"
+  expect pack(uuid) == Packed {
+    body: uuid.bytes,
+    counts: Report { dump_bytes: 36, unwrapped_bytes: 36, archive_bytes: 36 },
+  }
+
+  expect pack("{uuid}\t{uuid}").counts.wasted() == 40
+}
+
 test "the check after packing refuses a body that's damaged or another block's" {
   dump = "all work and no play ".repeat(9)
   body = pack(dump).body

@@ -52,6 +52,11 @@ pub spec fn Report.exact_waste(self) -> Int {
   @by_alphabet.sum(tally => tally.text_bytes - tally.decoded_bytes)
 }
 
+// The printed totals make a true sum.
+pub spec fn Report.adds_up(self) -> Bool {
+  @dump_bytes - @exact_waste() + @description_bytes == @unwrapped_bytes
+}
+
 pub fn Report.text(self) -> Text {
   var kinds: List<List<Text>> = [
     ["wrapping", "stretches", "nested", "as text", "as bytes", "wasted", "of dump"],

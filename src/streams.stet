@@ -46,6 +46,8 @@ pub fn split(block: [u8], edit counts: Report) -> Streams {
 
   // Every byte of the block is either kept or reported as wasted.
   claim result.kept_size() + counts.exact_waste() == block.size + (old counts).exact_waste()
+  claim if (old counts).adds_up() { counts.adds_up() }
+  claim counts.dump_bytes == old counts.dump_bytes + block.size
 
   var streams = Streams {}
   streams.add_layer(block, :text, 0, edit counts)
@@ -60,6 +62,8 @@ fn Streams.add_layer(edit self, text: [u8], home: Home, depth: Depth, edit count
   claim @size() <= (old self).size() + text.size + 1
   claim @kept_size() + counts.exact_waste()
     == (old self).kept_size() + (old counts).exact_waste() + text.size
+
+  claim counts == Report { ..old counts, by_alphabet: counts.by_alphabet }
 
   // At the deepest layer, nothing more is unwrapped.
   claim if depth == max_layers { @descriptions == old @descriptions + [description.end_mark] }
