@@ -18,6 +18,13 @@ fn Tally.add(edit self, other: Tally) {
   @decoded_bytes += other.decoded_bytes
 }
 
+spec fn Tally.is_sum(self, a: Tally, b: Tally) -> Bool {
+  @stretches == a.stretches + b.stretches
+    and @nested == a.nested + b.nested
+    and @text_bytes == a.text_bytes + b.text_bytes
+    and @decoded_bytes == a.decoded_bytes + b.decoded_bytes
+}
+
 pub data Report {
   by_alphabet: [Tally; Alphabet.all.size] = [Tally {}; Alphabet.all.size],
   dump_bytes: Int = 0,
@@ -26,14 +33,28 @@ pub data Report {
   archive_bytes: Int = 0,
 }
 
+pub fn Report.tally(self, alphabet: Alphabet) -> Tally { @by_alphabet[Int(alphabet)] }
+
 pub fn Report.count(edit self, alphabet: Alphabet, tally: Tally) {
+  claim every kind: Alphabet {
+    @tally(kind).is_sum((old self).tally(kind), if kind == alphabet { tally } else { Tally {} })
+  }
+
   claim @exact_waste() == (old self).exact_waste() + tally.text_bytes - tally.decoded_bytes
 
   @by_alphabet[Int(alphabet)].add(tally)
 }
 
 pub fn Report.add(edit self, other: Report) {
-  for alphabet in Alphabet.all { @count(alphabet, other.by_alphabet[Int(alphabet)]) }
+  claim every kind: Alphabet {
+    @tally(kind).is_sum((old self).tally(kind), other.tally(kind))
+  }
+
+  claim @dump_bytes == old @dump_bytes + other.dump_bytes
+  claim @archive_bytes == old @archive_bytes + other.archive_bytes
+  claim if (old self).adds_up() and other.adds_up() { @adds_up() }
+
+  for alphabet in Alphabet.all { @count(alphabet, other.tally(alphabet)) }
   @dump_bytes += other.dump_bytes
   @description_bytes += other.description_bytes
   @unwrapped_bytes += other.unwrapped_bytes
@@ -62,7 +83,7 @@ pub fn Report.text(self) -> Text {
     ["wrapping", "stretches", "nested", "as text", "as bytes", "wasted", "of dump"],
   ]
   for alphabet in Alphabet.all {
-    tally = @by_alphabet[Int(alphabet)]
+    tally = @tally(alphabet)
     var row: List<Text> = [alphabet.label]
     for number in [tally.stretches, tally.nested, tally.text_bytes, tally.decoded_bytes] {
       row.push(number.with_commas())
