@@ -64,8 +64,65 @@ pub fn Layout.byte_count(self) -> Count {
   }
 }
 
+// How many digits some lines hold, and how many line breaks follow them.
+pub spec fn digits_in(lines: [LineRun]) -> Int { lines.sum(run => run.width * run.count) }
+pub spec fn breaks_in(lines: [LineRun]) -> Int { lines.sum(run => run.count) }
+
+// Some text could have this layout.
+pub spec fn Layout.is_valid(self) -> Bool {
+  (@alphabet.fixed_digits else @digits) == @digits
+    and (every run in @lines { run.width > 0 and run.count > 0 })
+    and digits_in(@lines) <= @digits
+    and @line_break.size <= if @lines.is_empty() { 0 } else { matcher.max_input }
+}
+
+pub spec fn Description.is_valid(self) -> Bool {
+  @layout.is_valid()
+    and if @case is :mixed(capitals) { capitals.size == @layout.digits.ceil_div(8) } else { true }
+}
+
+// Tests a layout that may be anything at all.
+pub fn Layout.check(self) -> Bool {
+  claim result == @is_valid()
+
+  if (@alphabet.fixed_digits else @digits) != @digits { return false }
+  if @line_break.size > if @lines.is_empty() { 0 } else { matcher.max_input } { return false }
+  var digits_left: Count = @digits
+  for i, run in @lines {
+    invariant digits_left == @digits - digits_in(@lines[..i])
+    invariant every earlier in @lines[..i] { earlier.width > 0 and earlier.count > 0 }
+
+    proof lines_split(@lines, i)
+    if not (0 < run.width * run.count <= digits_left) { return false }
+    digits_left -= run.width * run.count
+  }
+
+  true
+}
+
+// Each run adds its share, and no part of the lines has more than the whole.
+pub proof fn lines_split(lines: [LineRun], i: Int) {
+  require 0 <= i < lines.size
+  claim digits_in(lines[..i + 1]) == digits_in(lines[..i]) + lines[i].width * lines[i].count
+  claim breaks_in(lines[..i + 1]) == breaks_in(lines[..i]) + lines[i].count
+  claim 0 <= digits_in(lines[..i]) and digits_in(lines[..i + 1]) <= digits_in(lines)
+  claim 0 <= breaks_in(lines[..i]) and breaks_in(lines[..i + 1]) <= breaks_in(lines)
+}
+
+proof fn lines_are_few(layout: Layout) {
+  require layout.is_valid()
+  claim layout.lines.size <= breaks_in(layout.lines) <= layout.digits
+
+  sum_le(layout.lines, run => run.count, run => run.width * run.count)
+  sum_bounds(layout.lines, run => run.count, 1, matcher.max_input)
+}
+
 pub fn Layout.text_size(self) -> Size {
-  @digits + @padding + @lines.sum(run => run.count * @line_break.size)
+  proved require @is_valid()
+  claim result == @digits + @padding + breaks_in(@lines) * @line_break.size
+
+  proof lines_are_few(self)
+  @digits + @padding + @lines.sum(run => run.count) * @line_break.size
 }
 
 pub fn Description.write(self, edit out: List<u8>) {
@@ -100,6 +157,7 @@ fn Layout.write_lines(self, edit out: List<u8>) {
 // Returns none at an end mark.
 pub fn read(edit input: Cursor) -> Description? fails Damage | cursor.Error {
   claim never panics
+  claim if succeeds and result is some(described) { described.is_valid() }
 
   first = input.u8()
   if first == end_mark { return none }
@@ -121,15 +179,23 @@ pub fn read(edit input: Cursor) -> Description? fails Damage | cursor.Error {
 }
 
 fn Layout.read_lines(edit self, edit input: Cursor) fails Damage | cursor.Error {
+  proved require @is_valid() and @lines.is_empty()
+  claim if succeeds { @is_valid() and @digits == old @digits }
+
   @line_break = input.bytes(read_count(edit input))
   var digits_left: Int = @digits
   for _ in 0..read_count(edit input) {
+    invariant 0 <= digits_left == @digits - digits_in(@lines)
+    invariant every run in @lines { run.width > 0 and run.count > 0 }
+
     width = read_count(edit input)
     count = read_count(edit input)
     if not (0 < width * count <= digits_left) { fail Damage.malformed }
     digits_left -= width * count
     @lines.push(LineRun { width, count })
   }
+
+  if @lines.is_empty() { fail Damage.malformed }
 }
 
 pub fn read_count(edit input: Cursor) -> Count fails Damage | cursor.Error {

@@ -1,17 +1,22 @@
 // Turns one stretch of text into bytes and a description, and back.
 import ./base64
-import ./description { Alphabet, Case, Description, Layout }
+import ./description { Alphabet, Case, Description, Layout, breaks_in, digits_in }
 import ./hex
 import ./identifier
 
 pub data Decoded { description: Description, bytes: List<u8> }
 
+pub spec fn Decoded.is_valid(self) -> Bool {
+  @description.is_valid() and @bytes.size == @description.layout.byte_count()
+}
+
 // Returns none unless the result spells `text` exactly. So the scanner, which proposes the layout,
 // may guess as boldly as it likes.
 pub fn decode(text: [u8], take layout: Layout) -> Decoded? {
-  claim if result is some(decoded) { spelled(decoded) == text }
+  claim never panics
+  claim if result is some(decoded) { decoded.is_valid() and spelled(decoded) == text }
 
-  if layout.text_size() != text.size { return none }
+  if not layout.check() or layout.text_size() != text.size { return none }
   decoded = try if layout.lines.is_empty() {
     decode_digits(text[..layout.digits], layout)
   } else {
@@ -23,10 +28,20 @@ pub fn decode(text: [u8], take layout: Layout) -> Decoded? {
 }
 
 fn join_lines(text: [u8], layout: Layout) -> List<u8> {
+  proved require layout.is_valid() and text.size == layout.text_size()
+  claim result.size == layout.digits
+
   var digits = List<u8>(), at: Size = 0
   digits.reserve_exact(layout.digits)
-  for run in layout.lines {
-    for _ in 0..run.count {
+  for i, run in layout.lines {
+    invariant digits.size == digits_in(layout.lines[..i])
+    invariant at == digits.size + breaks_in(layout.lines[..i]) * layout.line_break.size
+
+    proof description.lines_split(layout.lines, i)
+    for line in 0..run.count {
+      invariant digits.size == digits_in(layout.lines[..i]) + line * run.width
+      invariant at == digits.size + (breaks_in(layout.lines[..i]) + line) * layout.line_break.size
+
       digits.extend(text[at..at + run.width])
       at += run.width + layout.line_break.size
     }
@@ -38,6 +53,9 @@ fn join_lines(text: [u8], layout: Layout) -> List<u8> {
 
 fn decode_digits(digits: [u8], take layout: Layout) -> Decoded? {
   require digits.size == layout.digits
+
+  proved require layout.is_valid()
+  claim if result is some(decoded) { decoded.is_valid() }
 
   var bytes = List.filled(layout.byte_count(), u8(0)), spare_bits = u8(0)
   match layout.alphabet {
@@ -53,6 +71,8 @@ fn decode_digits(digits: [u8], take layout: Layout) -> Decoded? {
 }
 
 simd fn case_of(digits: [u8]) -> Case {
+  claim if result is :mixed(capitals) { capitals.size == digits.size.ceil_div(8) }
+
   var has_upper = u8(0), has_lower = u8(0)
   for digit in digits {
     has_upper |= if digit is 'A'..='Z' { 1 } else { 0 }
@@ -67,6 +87,8 @@ simd fn case_of(digits: [u8]) -> Case {
 }
 
 fn spelled(decoded: Decoded) -> List<u8> {
+  proved require decoded.is_valid()
+
   var out = List<u8>()
   spell(decoded.description, decoded.bytes, edit out)
   out
@@ -76,11 +98,14 @@ fn spelled(decoded: Decoded) -> List<u8> {
 pub fn spell(described: Description, bytes: [u8], edit out: List<u8>) {
   require bytes.size == described.layout.byte_count()
 
+  proved require described.is_valid()
+  claim out.size == old out.size + described.layout.text_size()
+
   layout = described.layout
   start = out.size
   out.grow_by(layout.text_size(), '=')  // All but the padding is overwritten.
   edit digits = out[start..start + layout.digits]
-  encode_digits(layout.alphabet, bytes, described.spare_bits, edit digits)
+  encode_digits(layout, bytes, described.spare_bits, edit digits)
   apply_case(described.case, edit digits)
   if not layout.lines.is_empty() {
     break_lines(layout, edit out[start..out.size - layout.padding])
@@ -90,10 +115,22 @@ pub fn spell(described: Description, bytes: [u8], edit out: List<u8>) {
 // The digits start out together at the front of `text`. They're moved to its back, so that each
 // line can be brought forward without overwriting a later one.
 fn break_lines(layout: Layout, edit text: [u8]) {
+  proved require layout.is_valid() and text.size == layout.text_size() - layout.padding
+
   var from = text.size - layout.digits, to = 0
   text.copy_items(0, from, layout.digits)
-  for run in layout.lines {
-    for _ in 0..run.count {
+  for i, run in layout.lines {
+    invariant from == text.size - layout.digits + digits_in(layout.lines[..i])
+    invariant to
+      == digits_in(layout.lines[..i]) + breaks_in(layout.lines[..i]) * layout.line_break.size
+
+    proof description.lines_split(layout.lines, i)
+    for line in 0..run.count {
+      spec done = digits_in(layout.lines[..i]) + line * run.width
+
+      invariant from == text.size - layout.digits + done
+      invariant to == done + (breaks_in(layout.lines[..i]) + line) * layout.line_break.size
+
       text.copy_items(from, to, run.width)
       from += run.width
       to += run.width
@@ -103,16 +140,22 @@ fn break_lines(layout: Layout, edit text: [u8]) {
   }
 }
 
-fn encode_digits(alphabet: Alphabet, bytes: [u8], spare_bits: u8, edit digits: [u8]) {
-  match alphabet {
+fn encode_digits(layout: Layout, bytes: [u8], spare_bits: u8, edit digits: [u8]) {
+  proved require layout.is_valid() and digits.size == layout.digits
+  proved require bytes.size == layout.byte_count()
+
+  match layout.alphabet {
     :hex => hex.encode(bytes, spare_bits, edit digits)
-    :base64 | :base64_url => base64.encode(bytes, spare_bits, alphabet is :base64_url, edit digits)
+    :base64 | :base64_url =>
+      base64.encode(bytes, spare_bits, layout.alphabet is :base64_url, edit digits)
     :uuid => identifier.encode_uuid(bytes, edit digits)
     :ulid => identifier.encode_ulid(bytes, edit digits)
   }
 }
 
 fn apply_case(case: Case, edit digits: [u8]) {
+  proved require if case is :mixed(capitals) { capitals.size == digits.size.ceil_div(8) }
+
   match case {
     :unchanged => {}
     :upper => for edit digit in digits { digit = digit.upper_ascii() }

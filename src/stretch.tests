@@ -1,5 +1,6 @@
 import codec
 import cursor
+import ./damage { Damage }
 import ./description { LineRun }
 import ./samples { noise }
 
@@ -64,6 +65,17 @@ test "any base64 digits are accepted" (bytes: List<u8>, size: u8) {
 test "base64 in the other alphabet, or with something else for padding, is refused" {
   expect decode("ab-_", Layout { alphabet: :base64, digits: 4 }) is none
   expect decode("Zg=.", Layout { alphabet: :base64, digits: 2, padding: 2 }) is none
+}
+
+test "a layout that no text could have is refused" {
+  expect decode("c0ffee", Layout { alphabet: each(:uuid, :ulid), digits: 6 }) is none
+  lines = [each(LineRun { width: 7, count: 1 }, LineRun { width: 0, count: 1 })]
+  expect decode("c0f\nfee", Layout { alphabet: :hex, digits: 6, lines, line_break: [10] }) is none
+}
+
+test "a stored description with a line break but no lines is refused" {
+  var input = cursor.new([0x81, 6, 1, '\n', 0])
+  expect description.read(edit input) fails Damage.malformed
 }
 
 test "lines may break inside a byte, but only where the layout says" {
