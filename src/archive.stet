@@ -72,6 +72,9 @@ fn header(size: BlockSize, body_size: BlockSize, checksum: u64) -> List<u8> {
 
 // Writes a block only once its checksum has matched. `fill` is as for `pack`.
 pub fn restore<E>(fill: fn(edit List<u8>, Size) fails E, write: fn([u8]) fails E) fails E | Damage {
+  // No archive can crash this. The only recursion is into layers, which is proved to stop at four.
+  claim never panics except ["deep recursion"]
+
   if read_up_to(fill, magic.size) != magic.bytes { fail Damage.not_an_archive }
   if read_exactly(fill, 1) != [version] { fail Damage.unknown_version }
 
@@ -84,7 +87,7 @@ pub fn restore<E>(fill: fn(edit List<u8>, Size) fails E, write: fn([u8]) fails E
       batch.push(stored)
     }
 
-    for i, restored in parallel.map(batch, stored => block.restore(stored.body, stored.size)) {
+    for i, restored in restore_batch(batch) {
       checksum = crc.crc64(checksum, restored)
       if checksum != batch[i].checksum { fail Damage.wrong_checksum }
       write(restored)
@@ -92,6 +95,12 @@ pub fn restore<E>(fill: fn(edit List<u8>, Size) fails E, write: fn([u8]) fails E
   }
 
   if not read_up_to(fill, 1).is_empty() { fail Damage.trailing_bytes }
+}
+
+fn restore_batch(batch: [StoredBlock]) -> List<List<u8>> fails Damage {
+  claim if succeeds { result.size == batch.size }
+
+  parallel.map(batch, stored => block.restore(stored.body, stored.size))
 }
 
 fn read_block<E>(fill: fn(edit List<u8>, Size) fails E) -> StoredBlock fails E | Damage {

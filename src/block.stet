@@ -71,6 +71,7 @@ fn restores_to(body: [u8], input: [u8]) -> Bool {
 }
 
 pub fn restore(body: [u8], size: BlockSize) -> List<u8> fails Damage {
+  claim terminates
   claim if succeeds { result.size == size }
 
   if body.size == size { return copy body }

@@ -158,6 +158,7 @@ fn Layout.write_lines(self, edit out: List<u8>) {
 pub fn read(edit input: Cursor) -> Description? fails Damage | cursor.Error {
   claim never panics
   claim if succeeds and result is some(described) { described.is_valid() }
+  claim if succeeds { input.rest.size < old input.rest.size }
 
   first = input.u8()
   if first == end_mark { return none }

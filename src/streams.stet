@@ -155,10 +155,13 @@ fn Readers.read_layer(edit self, size: Count, home: Home, depth: Depth) -> List<
     fails Damage | cursor.Error {
   claim before Readers.read_layer(depth: inner) { depth < inner <= max_layers }
   claim if succeeds { result.size == size }
+  claim if succeeds { @descriptions.rest.size < old @descriptions.rest.size }
 
   var out = List<u8>()
   out.reserve_exact(size)
   while description.read(edit @descriptions) is some(described) {
+    decreases @descriptions.rest.size
+
     if depth == max_layers { fail Damage.malformed }
     gap = description.read_count(edit @gaps)
     if gap + described.layout.text_size() > size - out.size { fail Damage.malformed }
