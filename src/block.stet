@@ -57,8 +57,7 @@ pub fn pack(input: [u8]) -> Packed {
 }
 
 fn write_stream(stream: [u8], search: matcher.Search, edit body: List<u8>) {
-  var packed = List<u8>()
-  matcher.compress(stream, search, edit packed)
+  packed = matcher.compress(stream, search)
   leb128.put(edit body, u64(stream.size))
   cursor.put_length_prefixed(edit body, packed)
 }

@@ -88,11 +88,7 @@ pub fn Layout.check(self) -> Bool {
   if (@alphabet.fixed_digits else @digits) != @digits { return false }
   if @line_break.size > if @lines.is_empty() { 0 } else { matcher.max_input } { return false }
   var digits_left: Count = @digits
-  for i, run in @lines {
-    invariant digits_left == @digits - digits_in(@lines[..i])
-    invariant every earlier in @lines[..i] { earlier.width > 0 and earlier.count > 0 }
-
-    proof lines_split(@lines, i)
+  for run in @lines {
     if not (0 < run.width * run.count <= digits_left) { return false }
     digits_left -= run.width * run.count
   }
@@ -112,9 +108,6 @@ pub proof fn lines_split(lines: [LineRun], i: Int) {
 proof fn lines_are_few(layout: Layout) {
   require layout.is_valid()
   claim layout.lines.size <= breaks_in(layout.lines) <= layout.digits
-
-  sum_le(layout.lines, run => run.count, run => run.width * run.count)
-  sum_bounds(layout.lines, run => run.count, 1, matcher.max_input)
 }
 
 pub fn Layout.text_size(self) -> Size {

@@ -7,6 +7,8 @@
 //   the literals  The last step ends here, and is known by its completing the output
 //   2 or 3 bytes  how far back the repeat starts, times two, plus one if it takes three bytes
 //   varint        the rest of the length, if its half is 15
+part proofs/matcher
+
 import leb128
 import ./damage { Damage }
 
@@ -31,13 +33,27 @@ pub type Search =
   | every_byte  // finds short repeats in noise, as among identifiers
   | skimming    // hurries through noise, but still finds a second copy of a picture
 
-pub fn compress(input: [u8], search: Search, edit out: List<u8>) {
+pub fn compress(input: [u8], search: Search) -> List<u8> {
   require input.size <= max_input
 
+  claim never panics
+  claim terminates
+  claim expand(result, input.size) == input
+
+  var out = List<u8>()
   hash_bits = u64(input.size).bit_width().clamp(1, max_hash_bits)
   var last_seen = List.filled(1 << hash_bits, u32(0))
   var written: Size = 0, at: Size = 1
   while at + 8 <= input.size {
+    invariant every seen in last_seen { seen < at }
+
+    // It only remains for the later steps to stand for the rest of the input.
+    invariant every packed: List<u8> {
+      if out.is_prefix_of(packed) and stands_for(packed, out.size, input, written) {
+        stands_for(packed, 0, input, 0)
+      }
+    }
+
     word = input.load_le64(at)
     earlier = Int(replace(edit last_seen[hash(word, hash_bits)], u32(at)))
     if key(input.load_le64(earlier)) != key(word) {
@@ -46,10 +62,13 @@ pub fn compress(input: [u8], search: Search, edit out: List<u8>) {
       continue
     }
 
+    proof same_key(input, earlier, at)
     distance = at - earlier
     end = at + shared_length(input, earlier, at)
+    prove end >= at + 6
     while at > written and at > distance and input[at - 1] == input[at - 1 - distance] { at -= 1 }
-    put_step(input[written..at], distance, end - at, edit out)
+
+    put_step(input, written, at, end, distance, edit out)
     if end + 6 <= input.size {
       last_seen[hash(input.load_le64(end - 2), hash_bits)] = u32(end - 2)
     }
@@ -59,6 +78,7 @@ pub fn compress(input: [u8], search: Search, edit out: List<u8>) {
   }
 
   put_literals(input[written..], 0, edit out)
+  out
 }
 
 // A repeat is looked up by its first six bytes. Shorter keys find more repeats, but worse ones.
@@ -74,6 +94,8 @@ fn hash(word: u64, bits: Int) -> Int {
 // copies of a picture are tried at the same ones, as they wouldn't be with a fixed step. Some data
 // has no such bytes, so a skip is kept short enough to notice when the noise ends.
 fn next_anchor(input: [u8], from: Size) -> Size {
+  claim result >= from
+
   var at = from
   while at + 8 <= input.size and at - from < max_skip {
     low_bits = input.load_le64(at) & 0x1f1f_1f1f_1f1f_1f1f
@@ -86,8 +108,21 @@ fn next_anchor(input: [u8], from: Size) -> Size {
 }
 
 fn shared_length(input: [u8], earlier: Size, later: Size) -> Size {
+  proved require earlier < later <= input.size
+  claim repeats(input, later, later + result, later - earlier)
+  claim later + result == input.size or input[earlier + result] != input[later + result]
+
   var length: Size = 0
   while later + length + 8 <= input.size {
+    invariant repeats(input, later, later + length, later - earlier)
+
+    proof {
+      loaded_word_has_bytes(input, earlier + length)
+      loaded_word_has_bytes(input, later + length)
+      (a, b) = (input.load_le64(earlier + length), input.load_le64(later + length))
+      if a != b { first_difference(a, b) }
+    }
+
     difference = input.load_le64(earlier + length) ^ input.load_le64(later + length)
     if difference != 0 { return length + difference.trailing_zeros() / 8 }
     length += 8
@@ -96,29 +131,87 @@ fn shared_length(input: [u8], earlier: Size, later: Size) -> Size {
   length + input[earlier + length..].common_prefix(input[later + length..]).size
 }
 
-fn put_step(literals: [u8], distance: Size, length: Size, edit out: List<u8>) {
-  extra = length - min_repeat
-  put_literals(literals, u8(min(extra, half_full)), edit out)
-  is_far = distance >= far_distance
-  out.put_le16(u16.wrap(distance * 2 + Int(is_far)))
-  if is_far { out.push(u8(distance / far_distance)) }
-  if extra >= half_full { leb128.put(edit out, u64(extra - half_full)) }
+// Writes the input from `written` to `start` as literals, and from there to `end` as a repeat.
+fn put_step(
+  input: [u8],
+  written: Size,
+  start: Size,
+  end: Size,
+  distance: Size,
+  edit out: List<u8>,
+) {
+  proved require written <= start and start + min_repeat <= end and input.size <= max_input
+  proved require repeats(input, start, end, distance)
+  claim (old out).is_prefix_of(out)
+  claim every packed: List<u8> {
+    if out.is_prefix_of(packed) and stands_for(packed, out.size, input, end) {
+      stands_for(packed, old out.size, input, written)
+    }
+  }
+
+  extra = end - start - min_repeat
+  put_literals(input[written..start], u8(min(extra, half_full)), edit out)
+  put_distance(distance, edit out)
+  put_count(extra, edit out)
 }
 
 fn put_literals(literals: [u8], low_half: u8, edit out: List<u8>) {
+  proved require low_half <= half_full
+  claim (old out).is_prefix_of(out)
+  claim every packed: List<u8> {
+    if out.is_prefix_of(packed) {
+      has_literals(packed, old out.size, literals, low_half, out.size)
+    }
+  }
+
   out.push((u8(min(literals.size, half_full)) << 4) | low_half)
-  if literals.size >= half_full { leb128.put(edit out, u64(literals.size - half_full)) }
+  put_count(literals.size, edit out)
   out.extend(literals)
+}
+
+// Writes whatever didn't fit in half a byte.
+inline fn put_count(count: Size, edit out: List<u8>) {
+  claim (old out).is_prefix_of(out)
+  claim every packed: List<u8> {
+    if out.is_prefix_of(packed) {
+      count_at(packed, old out.size, min(count, half_full)) == Field { value: count, end: out.size }
+    }
+  }
+
+  if count >= half_full { leb128.put(edit out, u64(count - half_full)) }
+}
+
+inline fn put_distance(distance: Size, edit out: List<u8>) {
+  proved require distance < max_input
+  claim (old out).is_prefix_of(out)
+  claim every packed: List<u8> {
+    if out.is_prefix_of(packed) {
+      distance_at(packed, old out.size) == Field { value: distance, end: out.size }
+    }
+  }
+
+  is_far = distance >= far_distance
+  out.put_le16(u16.wrap(distance * 2 + Int(is_far)))
+  if is_far { out.push(u8(distance / far_distance)) }
 }
 
 // Undoes `compress`, given the size of what was compressed.
 pub fn expand(packed: [u8], size: InputSize) -> List<u8> fails Damage {
   claim never panics
   claim if succeeds { result.size == size }
+  claim every input: List<u8> {
+    if input.size == size and stands_for(packed, 0, input, 0) { succeeds and result == input }
+  }
 
   var out = List.filled(size + stride, u8(0))
   var at: Size = 0, filled: Size = 0
   loop {
+    invariant every input: List<u8> {
+      if input.size == size and stands_for(packed, 0, input, 0) {
+        stands_for(packed, at, input, filled) and out[..filled] == input[..filled]
+      }
+    }
+
     halves = packed.get(at) else fail :malformed
     at += 1
     count = read_count(packed, edit at, halves >> 4)
@@ -146,6 +239,10 @@ pub fn expand(packed: [u8], size: InputSize) -> List<u8> fails Damage {
 }
 
 inline fn read_count(packed: [u8], edit at: Size, half: u8) -> Size fails Damage {
+  claim if count_at(packed, old at, half) is some(count) and count.value <= max_input {
+    succeeds and result == count.value and at == count.end
+  }
+
   if half < half_full { return half }
   var next: Int = at
   rest = leb128.read(packed, edit next) else fail :malformed
@@ -155,6 +252,10 @@ inline fn read_count(packed: [u8], edit at: Size, half: u8) -> Size fails Damage
 }
 
 inline fn read_distance(packed: [u8], edit at: Size) -> Size fails Damage {
+  claim if distance_at(packed, old at) is some(distance) {
+    succeeds and result == distance.value and at == distance.end
+  }
+
   low = Int(packed.le16(at) else fail :malformed)
   at += 2
   if low % 2 == 0 { return low / 2 }
@@ -167,9 +268,23 @@ inline fn read_distance(packed: [u8], edit at: Size) -> Size fails Damage {
 inline fn repeat(edit out: [u8], from: Size, to: Size, length: Size) {
   require from < to, to + length + stride <= out.size
 
+  claim every input: List<u8> {
+    if repeats(input, to, to + length, to - from) and (old out)[..to] == input[..to] {
+      out[..to + length] == input[..to + length]
+    }
+  }
+
   if to - from >= stride {
     for i in 0..length by stride { out.copy16(from + i, to + i) }
   } else {
     for i in 0..length { out[to + i] = out[from + i] }
+  }
+
+  prove every input: List<u8> {
+    if repeats(input, to, to + length, to - from) and out[..to] == input[..to] {
+      out[..to + length] == input[..to + length]
+    }
+  } by {
+    same_repeat(out, input, to, to + length, to - from)
   }
 }

@@ -1,11 +1,5 @@
 import ./samples { noise }
 
-fn compressed(input: [u8], search: Search = :every_byte) -> List<u8> {
-  var out = List<u8>()
-  compress(input, search, edit out)
-  out
-}
-
 fn plain_count(packed: [u8], edit at: Int, half: u8) -> Int {
   if half < 15 { return half }
   15 + Int(leb128.read(packed, edit at) else panic("a count is cut short"))
@@ -31,9 +25,9 @@ fn plain_expand(packed: [u8]) -> List<u8> {
 }
 
 test "the format, worked by hand" {
-  expect compressed("") == [0]
-  expect compressed("abc") == [0x30, 'a', 'b', 'c']
-  expect compressed("abcabcabcabc!") == [0x35, 'a', 'b', 'c', 6, 0, 0x10, '!']
+  expect compress("", :every_byte) == [0]
+  expect compress("abc", :every_byte) == [0x30, 'a', 'b', 'c']
+  expect compress("abcabcabcabc!", :every_byte) == [0x35, 'a', 'b', 'c', 6, 0, 0x10, '!']
 }
 
 type Piece = fresh(u8) | again(distance: u8, length: u8)
@@ -49,14 +43,14 @@ test "expanding undoes compressing" (pieces: List<Piece>, search: Search) {
     }
   }
 
-  packed = compressed(input, search)
+  packed = compress(input, search)
   expect expand(packed, input.size) == input
   expect plain_expand(packed) == input
 }
 
 test "a second copy of a picture is found, on either side of the longest short distance" {
   picture = noise(each(far_distance - 1, far_distance, far_distance + 1))
-  packed = compressed(picture + picture, each(Search.all))
+  packed = compress(picture + picture, each(Search.all))
   expect packed.size < picture.size + 20
   expect expand(packed, 2 * picture.size) == picture + picture
   expect plain_expand(packed) == picture + picture
@@ -74,5 +68,5 @@ test "steps that reach outside the input or the output are refused" {
 
 test "skimming ends after the noise, even if what follows has no anchors" {
   input = noise(1000) + each([u8(0xff)].repeat(6000), "17\t42\n".bytes.repeat(1000))
-  expect compressed(input, :skimming).size < 1600
+  expect compress(input, :skimming).size < 1600
 }

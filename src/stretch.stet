@@ -37,7 +37,6 @@ fn join_lines(text: [u8], layout: Layout) -> List<u8> {
     invariant digits.size == digits_in(layout.lines[..i])
     invariant at == digits.size + breaks_in(layout.lines[..i]) * layout.line_break.size
 
-    proof description.lines_split(layout.lines, i)
     for line in 0..run.count {
       invariant digits.size == digits_in(layout.lines[..i]) + line * run.width
       invariant at == digits.size + (breaks_in(layout.lines[..i]) + line) * layout.line_break.size
