@@ -8,6 +8,8 @@
 //   1 byte  the number of = signs after the digits, if there are any
 //   lines   if there are several: the line break, with its size before it, then the number of runs
 //           of equal lines, and each run's width and count, all as varints
+part proofs/description
+
 import cursor { Cursor }
 import leb128
 import ./damage { Damage }
@@ -68,11 +70,14 @@ pub fn Layout.byte_count(self) -> Count {
 pub spec fn digits_in(lines: [LineRun]) -> Int { lines.sum(run => run.width * run.count) }
 pub spec fn breaks_in(lines: [LineRun]) -> Int { lines.sum(run => run.count) }
 
+spec fn fit_in(lines: [LineRun], digits: Int) -> Bool {
+  (every run in lines { run.width > 0 and run.count > 0 }) and digits_in(lines) <= digits
+}
+
 // Some text could have this layout.
 pub spec fn Layout.is_valid(self) -> Bool {
   (@alphabet.fixed_digits else @digits) == @digits
-    and (every run in @lines { run.width > 0 and run.count > 0 })
-    and digits_in(@lines) <= @digits
+    and fit_in(@lines, @digits)
     and @line_break.size <= if @lines.is_empty() { 0 } else { matcher.max_input }
 }
 
@@ -119,6 +124,8 @@ pub fn Layout.text_size(self) -> Size {
 }
 
 pub fn Description.write(self, edit out: List<u8>) {
+  claim out == old out + @stored()
+
   case_code: u8 = match @case {
     :unchanged => 0
     :upper => 1
@@ -130,6 +137,7 @@ pub fn Description.write(self, edit out: List<u8>) {
   if @layout.padding != 0 { first |= has_padding }
   if not @layout.lines.is_empty() { first |= has_lines }
 
+  prove first == @first_byte()
   out.push(first)
   if @layout.alphabet.fixed_digits is none { leb128.put(edit out, u64(@layout.digits)) }
   if @case is :mixed(capitals) { out.extend(capitals) }
@@ -139,9 +147,15 @@ pub fn Description.write(self, edit out: List<u8>) {
 }
 
 fn Layout.write_lines(self, edit out: List<u8>) {
+  proved require not @lines.is_empty()
+  claim out == old out + @stored_lines()
+
   cursor.put_length_prefixed(edit out, @line_break)
   leb128.put(edit out, u64(@lines.size))
-  for run in @lines {
+  spec before_runs = out
+  for i, run in @lines {
+    invariant out == before_runs + @lines[..i].flat_map(stored_run)
+
     leb128.put(edit out, u64(run.width))
     leb128.put(edit out, u64(run.count))
   }
@@ -152,46 +166,147 @@ pub fn read(edit input: Cursor) -> Description? fails Damage | cursor.Error {
   claim never panics
   claim if succeeds and result is some(described) { described.is_valid() }
   claim if succeeds { input.rest.size < old input.rest.size }
+  claim if (old input.rest).starts_with([end_mark]) {
+    succeeds and result is none and old input.rest == [end_mark] + input.rest
+  }
+
+  // Reading undoes writing.
+  claim every described: Description {
+    if described.starts(old input.rest) {
+      succeeds and result == described and old input.rest == described.stored() + input.rest
+    }
+  }
 
   first = input.u8()
   if first == end_mark { return none }
 
   alphabet = Alphabet.all.get(Int(first & 7) - 1) else fail Damage.malformed
-  digits = alphabet.fixed_digits else read_count(edit input)
-  case: Case = match (first >> 3) & 3 {
-    0 => :unchanged
-    1 => :upper
-    2 => :mixed(input.bytes(digits.ceil_div(8)))
-    else => fail Damage.malformed
+  prove every described: Description {
+    if described.starts(old input.rest) {
+      first == described.first_byte()
+        and alphabet == described.layout.alphabet
+        and described.is_read_up_to(1, old input.rest, input.rest)
+    }
   }
 
-  spare_bits = if first & has_spare_bits != 0 { input.u8() } else { 0 }
-  padding = if first & has_padding != 0 { input.u8() } else { 0 }
+  digits = alphabet.fixed_digits else read_count(edit input)
+  prove every described: Description {
+    if described.starts(old input.rest) {
+      digits == described.layout.digits and described.is_read_up_to(2, old input.rest, input.rest)
+    }
+  }
+
+  case = read_case(first, digits, edit input)
+  prove every described: Description {
+    if described.starts(old input.rest) {
+      case == described.case and described.is_read_up_to(3, old input.rest, input.rest)
+    }
+  }
+
+  spare_bits = read_if(first & has_spare_bits != 0, edit input)
+  padding = read_if(first & has_padding != 0, edit input)
+  prove every described: Description {
+    if described.starts(old input.rest) {
+      spare_bits == described.spare_bits
+        and padding == described.layout.padding
+        and described.is_read_up_to(5, old input.rest, input.rest)
+    }
+  }
+
   var layout = Layout { alphabet, digits, padding }
   if first & has_lines != 0 { layout.read_lines(edit input) }
   Description { layout, case, spare_bits }
 }
 
+inline fn read_case(first: u8, digits: Count, edit input: Cursor) -> Case
+    fails Damage | cursor.Error {
+  match (first >> 3) & 3 {
+    0 => :unchanged
+    1 => :upper
+    2 => :mixed(input.bytes(digits.ceil_div(8)))
+    else => fail Damage.malformed
+  }
+}
+
+inline fn read_if(is_stored: Bool, edit input: Cursor) -> u8 fails cursor.Error {
+  if is_stored { input.u8() } else { 0 }
+}
+
 fn Layout.read_lines(edit self, edit input: Cursor) fails Damage | cursor.Error {
   proved require @is_valid() and @lines.is_empty()
+  claim input.rest.size <= old input.rest.size
   claim if succeeds { @is_valid() and @digits == old @digits }
-
-  @line_break = input.bytes(read_count(edit input))
-  var digits_left: Int = @digits
-  for _ in 0..read_count(edit input) {
-    invariant 0 <= digits_left == @digits - digits_in(@lines)
-    invariant every run in @lines { run.width > 0 and run.count > 0 }
-
-    width = read_count(edit input)
-    count = read_count(edit input)
-    if not (0 < width * count <= digits_left) { fail Damage.malformed }
-    digits_left -= width * count
-    @lines.push(LineRun { width, count })
+  claim @alphabet == old @alphabet and @padding == old @padding
+  claim every layout: Layout {
+    if layout.lines_start(old input.rest, @digits) {
+      succeeds
+        and @lines == layout.lines
+        and @line_break == layout.line_break
+        and old input.rest == layout.stored_lines() + input.rest
+    }
   }
 
+  @line_break = input.bytes(read_count(edit input))
+  runs = read_count(edit input)
+  @lines = read_runs(runs, @digits, edit input)
   if @lines.is_empty() { fail Damage.malformed }
 }
 
+fn read_runs(runs: Count, digits: Count, edit input: Cursor) -> List<LineRun>
+    fails Damage | cursor.Error {
+  claim input.rest.size <= old input.rest.size
+  claim if succeeds { fit_in(result, digits) }
+  claim every wanted: List<LineRun> {
+    if runs_start(wanted, old input.rest, runs, digits) {
+      succeeds and result == wanted and old input.rest == wanted.flat_map(stored_run) + input.rest
+    }
+  }
+
+  var lines = List<LineRun>(), digits_left: Int = digits
+  for i in 0..runs {
+    invariant 0 <= digits_left == digits - digits_in(lines)
+    invariant every run in lines { run.width > 0 and run.count > 0 }
+    invariant every wanted: List<LineRun> {
+      if runs_start(wanted, old input.rest, runs, digits) {
+        lines == wanted[..i] and old input.rest == wanted[..i].flat_map(stored_run) + input.rest
+      }
+    }
+
+    prove every wanted: List<LineRun> {
+      if runs_start(wanted, old input.rest, runs, digits) {
+        input.rest.starts_with(stored_run(wanted[i]))
+          and 0 < wanted[i].width * wanted[i].count <= digits_left
+      }
+    } by {
+      lines_split(wanted, i)
+    }
+
+    run = read_run(edit input)
+    if not (0 < run.width * run.count <= digits_left) { fail Damage.malformed }
+    digits_left -= run.width * run.count
+    lines.push(run)
+  }
+
+  lines
+}
+
+inline fn read_run(edit input: Cursor) -> LineRun fails Damage | cursor.Error {
+  claim every run: LineRun {
+    if (old input.rest).starts_with(stored_run(run)) {
+      succeeds and result == run and old input.rest == stored_run(run) + input.rest
+    }
+  }
+
+  width = read_count(edit input)
+  LineRun { width, count: read_count(edit input) }
+}
+
 pub fn read_count(edit input: Cursor) -> Count fails Damage | cursor.Error {
+  claim every count: Count {
+    if (old input.rest).starts_with(leb128.encoding(count)) {
+      succeeds and result == count and old input.rest == leb128.encoding(count) + input.rest
+    }
+  }
+
   Count.of(input.varint_size()) else fail Damage.malformed
 }

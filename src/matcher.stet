@@ -279,12 +279,4 @@ inline fn repeat(edit out: [u8], from: Size, to: Size, length: Size) {
   } else {
     for i in 0..length { out[to + i] = out[from + i] }
   }
-
-  prove every input: List<u8> {
-    if repeats(input, to, to + length, to - from) and out[..to] == input[..to] {
-      out[..to + length] == input[..to + length]
-    }
-  } by {
-    same_repeat(out, input, to, to + length, to - from)
-  }
 }

@@ -76,13 +76,3 @@ proof fn first_difference(a: u64, b: u64) {
       and (if i == first { byte_of(a, i) != byte_of(b, i) })
   } by bits
 }
-
-// What comes before a repeat decides all of it.
-proof fn same_repeat(a: [u8], b: [u8], start: Int, end: Int, distance: Int) {
-  require repeats(a, start, end, distance), repeats(b, start, end, distance)
-  require a[..start] == b[..start]
-  decreases end - start
-  claim a[..end] == b[..end]
-
-  if end > start { same_repeat(a, b, start, end - 1, distance) }
-}
