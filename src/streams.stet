@@ -3,10 +3,13 @@
 // The block is a layer, and so are the bytes that each stretch decodes to. For each stretch in a
 // layer, `gaps` has the number of plain bytes before it, as a varint, and `descriptions` has its
 // description and then those of the layer inside it. An end mark closes each layer.
+part proofs/streams
+
 import cursor { Cursor }
 import leb128
 import ./damage { Damage }
-import ./description { Count }
+import ./description { Count, Description }
+import ./matcher
 import ./report { Report, Tally }
 import ./scanner
 import ./stretch
@@ -41,6 +44,11 @@ pub fn Streams.size(self) -> Int {
 spec fn Streams.kept_size(self) -> Int { @text.size + @short_values.size + @long_values.size }
 
 pub fn split(block: [u8], edit counts: Report) -> Streams {
+  require block.size <= matcher.max_input
+
+  // Joining undoes splitting.
+  claim result.join(block.size) == block
+
   // The one byte more is the end mark.
   claim result.size() <= block.size + 1
 
@@ -49,15 +57,30 @@ pub fn split(block: [u8], edit counts: Report) -> Streams {
   claim if (old counts).adds_up() { counts.adds_up() }
   claim counts.dump_bytes == old counts.dump_bytes + block.size
 
-  var streams = Streams {}
-  streams.add_layer(block, :text, 0, edit counts)
+  var streams = Streams {}, entries: ProofOnly<List<Entry>> = proof_only([])
+  streams.add_layer(block, :text, 0, edit counts, edit entries)
   counts.dump_bytes += block.size
   counts.description_bytes += streams.gaps.size + streams.descriptions.size
   counts.unwrapped_bytes += streams.size()
   streams
 }
 
-fn Streams.add_layer(edit self, text: [u8], home: Home, depth: Depth, edit counts: Report) {
+fn Streams.add_layer(
+  edit self,
+  text: [u8],
+  home: Home,
+  depth: Depth,
+  edit counts: Report,
+  edit entries: ProofOnly<List<Entry>>,
+) {
+  proved require @stores(entries)
+  claim @stores(entries) and (old entries).is_prefix_of(entries)
+  claim every all: List<Entry> {
+    if entries.is_prefix_of(all) {
+      layer_at(all, old entries.size, home, depth) == Layer { text, end: entries.size }
+    }
+  }
+
   claim before Streams.add_layer(depth: inner) { depth < inner <= max_layers }
   claim @size() <= (old self).size() + text.size + 1
   claim @kept_size() + counts.exact_waste()
@@ -70,13 +93,24 @@ fn Streams.add_layer(edit self, text: [u8], home: Home, depth: Depth, edit count
 
   var written: Size = 0, scanned: Size = 0
   while depth < max_layers {
+    invariant written <= scanned <= text.size
+    invariant @stores(entries) and (old entries).is_prefix_of(entries)
+    invariant every all: List<Entry> {
+      if entries.is_prefix_of(all) and layer_at(all, entries.size, home, depth) is some(rest) {
+        layer_at(all, old entries.size, home, depth)
+          == Layer { text: text[..written] + rest.text, end: rest.end }
+      }
+    }
+
     scanner.Found { start, end, layout } = scanner.next(text, scanned) else break
     scanned = end
     decoded = stretch.decode(text[start..end], layout) else continue
     if not @describe(decoded, start - written, end - start) { continue }
 
     @add_plain(text[written..start], home)
-    @add_layer(decoded.bytes, home_for(decoded.bytes.size), depth + 1, edit counts)
+    spec wrapped = Wrapped { decoded, text: text[start..end] }
+    entries = proof_only(entries + [Entry { plain: text[written..start], home, wrapped }])
+    @add_layer(decoded.bytes, home_for(decoded.bytes.size), depth + 1, edit counts, edit entries)
     written = end
 
     tally = Tally {
@@ -91,6 +125,7 @@ fn Streams.add_layer(edit self, text: [u8], home: Home, depth: Depth, edit count
 
   @add_plain(text[written..], home)
   @descriptions.push(description.end_mark)
+  entries = proof_only(entries + [Entry { plain: text[written..], home }])
 }
 
 // Adds a stretch's gap and description, or returns false if converting it wouldn't save space.
@@ -103,6 +138,13 @@ fn Streams.describe(edit self, decoded: stretch.Decoded, gap: Size, text_size: S
   }
 
   claim @kept_size() == (old self).kept_size()
+  claim @text == old @text
+    and @short_values == old @short_values
+    and @long_values == old @long_values
+  claim if result {
+    @gaps == old @gaps + leb128.encoding(gap)
+      and @descriptions == old @descriptions + decoded.description.stored()
+  }
 
   // The surest way to know what a description costs is to write it.
   (gaps_size, descriptions_size) = (@gaps.size, @descriptions.size)
@@ -134,11 +176,19 @@ type Readers {
   descriptions: Cursor,
   short_values: Cursor,
   long_values: Cursor,
+  done: ProofOnly<Progress> = proof_only(Progress {}),
 }
 
 // Undoes `split`, given the size of the block.
 pub fn Streams.join(self, size: Count) -> List<u8> fails Damage | cursor.Error {
   claim if succeeds { result.size == size }
+  claim every entries: List<Entry> {
+    if @stores(entries)
+        and layer_at(entries, 0, :text, 0) is some(layer)
+        and layer.text.size == size {
+      succeeds and result == layer.text
+    }
+  }
 
   var readers = Readers {
     text: cursor.new(@text),
@@ -156,24 +206,76 @@ fn Readers.read_layer(edit self, size: Count, home: Home, depth: Depth) -> List<
   claim before Readers.read_layer(depth: inner) { depth < inner <= max_layers }
   claim if succeeds { result.size == size }
   claim if succeeds { @descriptions.rest.size < old @descriptions.rest.size }
+  claim every entries: List<Entry> {
+    if (old self).layer(entries, size, home, depth) is some(layer) {
+      succeeds and result == layer.text and @follows(entries) and @done.entries == layer.end
+    }
+  }
 
   var out = List<u8>()
   out.reserve_exact(size)
-  while description.read(edit @descriptions) is some(described) {
+  loop {
     decreases @descriptions.rest.size
+    invariant out.size <= size and @descriptions.rest.size <= old @descriptions.rest.size
+    invariant every entries: List<Entry> {
+      if (old self).layer(entries, size, home, depth) is some(whole) {
+        @layer(entries, size - out.size, home, depth) is some(rest)
+          and whole.text == out + rest.text
+          and whole.end == rest.end
+      }
+    }
 
-    if depth == max_layers { fail Damage.malformed }
-    gap = description.read_count(edit @gaps)
-    if gap + described.layout.text_size() > size - out.size { fail Damage.malformed }
-    @read_plain(gap, home, edit out)
-
+    described = @read_entry(size - out.size, home, depth, edit out) else return out
     byte_count = described.layout.byte_count()
     bytes = @read_layer(byte_count, home_for(byte_count), depth + 1)
     stretch.spell(described, bytes, edit out)
   }
+}
 
-  @read_plain(size - out.size, home, edit out)
-  out
+// Appends the plain bytes up to the next stretch, and returns its description. If the layer has no
+// more stretches, they fill the room that's left.
+inline fn Readers.read_entry(
+  edit self,
+  room: Count,
+  home: Home,
+  depth: Depth,
+  edit out: List<u8>,
+) -> Description? fails Damage | cursor.Error {
+  claim if succeeds { @descriptions.rest.size < old @descriptions.rest.size }
+  claim if succeeds and result is none { out.size == old out.size + room }
+  claim if succeeds and result is some(described) {
+    described.is_valid()
+      and depth < max_layers
+      and out.size + described.layout.text_size() <= old out.size + room
+  }
+
+  claim every entries: List<Entry> {
+    if (old self).layer(entries, room, home, depth) is not none {
+      succeeds
+        and @follows(entries)
+        and @done.entries == old @done.entries + 1
+        and out == old out + entries[old @done.entries].plain
+        and result == entries[old @done.entries].wrapped?.decoded.description
+    }
+  }
+
+  prove every entries: List<Entry> {
+    if @layer(entries, room, home, depth) is not none { @is_at(entries, room, home, depth) }
+  } by {
+    at_next_entry(self, entries, room, home, depth)
+  }
+
+  @done = proof_only(Progress { entries: @done.entries + 1 })
+  described = description.read(edit @descriptions) else {
+    @read_plain(room, home, edit out)
+    return none
+  }
+
+  if depth == max_layers { fail Damage.malformed }
+  gap = description.read_count(edit @gaps)
+  if gap + described.layout.text_size() > room { fail Damage.malformed }
+  @read_plain(gap, home, edit out)
+  described
 }
 
 fn Readers.read_plain(edit self, count: Size, home: Home, edit out: List<u8>) fails cursor.Error {

@@ -10,11 +10,17 @@ pub spec fn Decoded.is_valid(self) -> Bool {
   @description.is_valid() and @bytes.size == @description.layout.byte_count()
 }
 
+pub spec fn Decoded.spells(self, text: [u8]) -> Bool {
+  @is_valid()
+    and text.size == @description.layout.text_size()
+    and spelled(@description, @bytes) == text
+}
+
 // Returns none unless the result spells `text` exactly. So the scanner, which proposes the layout,
 // may guess as boldly as it likes.
 pub fn decode(text: [u8], take layout: Layout) -> Decoded? {
   claim never panics
-  claim if result is some(decoded) { decoded.is_valid() and spelled(decoded) == text }
+  claim if result is some(decoded) { decoded.spells(text) }
 
   if not layout.check() or layout.text_size() != text.size { return none }
   decoded = try if layout.lines.is_empty() {
@@ -24,7 +30,7 @@ pub fn decode(text: [u8], take layout: Layout) -> Decoded? {
     decode_digits(digits, layout)
   }
 
-  if spelled(decoded) == text { decoded } else { none }
+  if spelled(decoded.description, decoded.bytes) == text { decoded } else { none }
 }
 
 fn join_lines(text: [u8], layout: Layout) -> List<u8> {
@@ -85,12 +91,15 @@ simd fn case_of(digits: [u8]) -> Case {
   :mixed(capitals)
 }
 
-fn spelled(decoded: Decoded) -> List<u8> {
-  proved require decoded.is_valid()
+pub fn spelled(described: Description, bytes: [u8]) -> List<u8> {
+  proved require described.is_valid() and bytes.size == described.layout.byte_count()
+  claim never panics
+  claim terminates
+  claim result.size == described.layout.text_size()
 
-  var out = List<u8>()
-  spell(decoded.description, decoded.bytes, edit out)
-  out
+  var text = List.filled(described.layout.text_size(), u8('='))
+  write_digits(described, bytes, edit text)
+  text
 }
 
 // Appends the text that a stretch was decoded from.
@@ -98,17 +107,24 @@ pub fn spell(described: Description, bytes: [u8], edit out: List<u8>) {
   require bytes.size == described.layout.byte_count()
 
   proved require described.is_valid()
-  claim out.size == old out.size + described.layout.text_size()
+  claim out == old out + spelled(described, bytes)
+
+  start = out.size
+  out.grow_by(described.layout.text_size(), '=')
+  prove out[start..] == List.filled(described.layout.text_size(), u8('='))
+  write_digits(described, bytes, edit out[start..])
+}
+
+// Overwrites all of `text` but its padding.
+fn write_digits(described: Description, bytes: [u8], edit text: [u8]) {
+  proved require described.is_valid() and bytes.size == described.layout.byte_count()
+  proved require text.size == described.layout.text_size()
 
   layout = described.layout
-  start = out.size
-  out.grow_by(layout.text_size(), '=')  // All but the padding is overwritten.
-  edit digits = out[start..start + layout.digits]
+  edit digits = text[..layout.digits]
   encode_digits(layout, bytes, described.spare_bits, edit digits)
   apply_case(described.case, edit digits)
-  if not layout.lines.is_empty() {
-    break_lines(layout, edit out[start..out.size - layout.padding])
-  }
+  if not layout.lines.is_empty() { break_lines(layout, edit text[..text.size - layout.padding]) }
 }
 
 // The digits start out together at the front of `text`. They're moved to its back, so that each
