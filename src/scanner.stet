@@ -41,10 +41,14 @@ spec fn Found.lies_in(self, from: Int, to: Int) -> Bool { from <= @start < @end 
 pub fn next(text: [u8], from: Size) -> Found? {
   require from <= text.size <= matcher.max_input
 
+  claim never panics
+  claim terminates
   claim if result is some(found) { found.lies_in(from, text.size) }
 
   var at = from
   loop {
+    decreases text.size - at
+
     start = after_escape(text, try find_run(text, at))
     head_end = text.first_items(start + head_size).skip(start, run_characters)
     uuid = uuid_in_run(text[..head_end], start)
@@ -62,6 +66,7 @@ pub fn next(text: [u8], from: Size) -> Found? {
 pub fn cut_point(text: [u8]) -> Size {
   require 0 < text.size <= matcher.max_input
 
+  claim never panics
   claim text.size / 2 < result <= text.size
 
   var run_start = text.size
@@ -86,7 +91,7 @@ fn after_escape(text: [u8], start: Size) -> Size {
 
 // Looks at 64 bytes at a time, with a bit for each.
 simd fn find_run(text: [u8], from: Size) -> Size? {
-  claim if result is some(start) { start >= from }
+  claim if result is some(start) { from <= start < text.size and is_run_character(text[start]) }
 
   var at = from
   while at + 64 <= text.size {
@@ -101,6 +106,8 @@ simd fn find_run(text: [u8], from: Size) -> Size? {
 
 inline fn run_characters_at(text: [u8], at: Size) -> u32 {
   require at + 32 <= text.size
+
+  claim every k in 0..32 { has_bit32(result, k) == is_run_character(text[at + k]) }
 
   var found: u32 = 0
   for k in 0..32 {
@@ -205,6 +212,8 @@ inline fn stretch_at(text: [u8], start: Size, alphabet: Alphabet, digits: AsciiS
   var layout = Layout { alphabet, digits: width }
   line_break = line_break_at(text, end)
   while width > 0 and not line_break.is_empty() and text[end..].starts_with(line_break) {
+    invariant every run in layout.lines { run.count <= end }
+
     line_end = text.skip(end + line_break.size, digits)
     next_width = line_end - end - line_break.size
     if not is_next_line(width, next_width, line_break, text.get(line_end)) { break }
