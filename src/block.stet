@@ -37,8 +37,9 @@ pub fn pack(input: [u8]) -> Packed {
     every tally in result.counts.by_alphabet { tally == Tally {} }
   }
 
-  var counts = Report {}
-  separated = streams.split(input, edit counts)
+  split = streams.split(input)
+  separated = split.streams
+  var counts = split.counts
   var body = List<u8>()
   write_stream(separated.text, :every_byte, edit body)
   write_stream(separated.gaps, :every_byte, edit body)

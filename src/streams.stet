@@ -8,7 +8,7 @@ part proofs/streams
 import cursor { Cursor }
 import leb128
 import ./damage { Damage }
-import ./description { Count, Description }
+import ./description { Alphabet, Count, Description }
 import ./matcher
 import ./report { Report, Tally }
 import ./scanner
@@ -43,26 +43,34 @@ pub fn Streams.size(self) -> Int {
 
 spec fn Streams.kept_size(self) -> Int { @text.size + @short_values.size + @long_values.size }
 
-pub fn split(block: [u8], edit counts: Report) -> Streams {
+pub data Split { streams: Streams, counts: Report }
+
+pub fn split(block: [u8]) -> Split {
   require block.size <= matcher.max_input
 
   // Joining undoes splitting.
-  claim result.join(block.size) == block
+  claim result.streams.join(block.size) == block
 
   // The one byte more is the end mark.
-  claim result.size() <= block.size + 1
+  claim result.streams.size() <= block.size + 1
 
   // Every byte of the block is either kept or reported as wasted.
-  claim result.kept_size() + counts.exact_waste() == block.size + (old counts).exact_waste()
-  claim if (old counts).adds_up() { counts.adds_up() }
-  claim counts.dump_bytes == old counts.dump_bytes + block.size
+  claim result.streams.kept_size() + result.counts.exact_waste() == block.size
+  claim result.counts.dump_bytes == block.size and result.counts.adds_up()
 
-  var streams = Streams {}, entries: ProofOnly<List<Entry>> = proof_only([])
+  // Each kind's row totals exactly the stretches of that kind which the streams store.
+  claim any entries: List<Entry> {
+    result.streams.stores(entries)
+      and layer_at(entries, 0, :text, 0) == Layer { text: block, end: entries.size }
+      and is_counted(result.counts, entries)
+  }
+
+  var streams = Streams {}, counts = Report {}, entries: ProofOnly<List<Entry>> = proof_only([])
   streams.add_layer(block, :text, 0, edit counts, edit entries)
-  counts.dump_bytes += block.size
-  counts.description_bytes += streams.gaps.size + streams.descriptions.size
-  counts.unwrapped_bytes += streams.size()
-  streams
+  counts.dump_bytes = block.size
+  counts.description_bytes = streams.gaps.size + streams.descriptions.size
+  counts.unwrapped_bytes = streams.size()
+  Split { streams, counts }
 }
 
 fn Streams.add_layer(
@@ -73,7 +81,9 @@ fn Streams.add_layer(
   edit counts: Report,
   edit entries: ProofOnly<List<Entry>>,
 ) {
-  proved require @stores(entries)
+  proved require @stores(entries) and is_counted(counts, entries)
+  proved require (depth == 0) == (home == :text)
+  claim is_counted(counts, entries)
   claim @stores(entries) and (old entries).is_prefix_of(entries)
   claim every all: List<Entry> {
     if entries.is_prefix_of(all) {
@@ -94,6 +104,7 @@ fn Streams.add_layer(
   var written: Size = 0, scanned: Size = 0
   while depth < max_layers {
     invariant written <= scanned <= text.size
+    invariant is_counted(counts, entries)
     invariant @stores(entries) and (old entries).is_prefix_of(entries)
     invariant every all: List<Entry> {
       if entries.is_prefix_of(all) and layer_at(all, entries.size, home, depth) is some(rest) {
@@ -105,27 +116,42 @@ fn Streams.add_layer(
     scanner.Found { start, end, layout } = scanner.next(text, scanned) else break
     scanned = end
     decoded = stretch.decode(text[start..end], layout) else continue
+    spec before = self
     if not @describe(decoded, start - written, end - start) { continue }
 
     @add_plain(text[written..start], home)
     spec wrapped = Wrapped { decoded, text: text[start..end] }
-    entries = proof_only(entries + [Entry { plain: text[written..start], home, wrapped }])
+    spec entry = Entry { plain: text[written..start], home, wrapped }
+    proof stores_one_more(before, self, entries, entry)
+
+    spec counted = counts
+    counts.count(decoded.description.layout.alphabet, tally_of(decoded, end - start, depth))
+    proof counts_one_more(counted, counts, entries, entry)
+    entries = proof_only(entries + [entry])
+
     @add_layer(decoded.bytes, home_for(decoded.bytes.size), depth + 1, edit counts, edit entries)
     written = end
-
-    tally = Tally {
-      stretches: 1,
-      nested: Int(depth > 0),
-      text_bytes: end - start,
-      decoded_bytes: decoded.bytes.size,
-    }
-
-    counts.count(decoded.description.layout.alphabet, tally)
   }
 
+  spec before_end = self
   @add_plain(text[written..], home)
   @descriptions.push(description.end_mark)
-  entries = proof_only(entries + [Entry { plain: text[written..], home }])
+  spec last = Entry { plain: text[written..], home }
+  proof {
+    stores_one_more(before_end, self, entries, last)
+    counts_one_more(counts, counts, entries, last)
+  }
+
+  entries = proof_only(entries + [last])
+}
+
+fn tally_of(decoded: stretch.Decoded, text_size: Size, depth: Depth) -> Tally {
+  Tally {
+    stretches: 1,
+    nested: Int(depth > 0),
+    text_bytes: text_size,
+    decoded_bytes: decoded.bytes.size,
+  }
 }
 
 // Adds a stretch's gap and description, or returns false if converting it wouldn't save space.

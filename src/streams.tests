@@ -1,10 +1,7 @@
 import codec
 import ./samples { Piece, dump_of, noise }
 
-fn streams_of(block: [u8]) -> Streams {
-  var counts = Report {}
-  split(block, edit counts)
-}
+fn streams_of(block: [u8]) -> Streams { split(block).streams }
 
 test "the streams, worked by hand" {
   expect streams_of("id=00112233445566FF;") == Streams {

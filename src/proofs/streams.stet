@@ -24,12 +24,24 @@ spec fn Entry.stored_description(self) -> List<u8> {
 }
 
 spec fn Streams.stores(self, entries: [Entry]) -> Bool {
+  opaque
+
   entries.size <= @descriptions.size
     and @text == entries.flat_map(entry => entry.plain_in(:text))
     and @gaps == entries.flat_map(entry => entry.stored_gap())
     and @descriptions == entries.flat_map(entry => entry.stored_description())
     and @short_values == entries.flat_map(entry => entry.plain_in(:short_values))
     and @long_values == entries.flat_map(entry => entry.plain_in(:long_values))
+}
+
+proof fn stores_one_more(before: Streams, after: Streams, entries: [Entry], entry: Entry) {
+  require before.stores(entries)
+  require after.text == before.text + entry.plain_in(:text)
+  require after.gaps == before.gaps + entry.stored_gap()
+  require after.descriptions == before.descriptions + entry.stored_description()
+  require after.short_values == before.short_values + entry.plain_in(:short_values)
+  require after.long_values == before.long_values + entry.plain_in(:long_values)
+  claim after.stores(entries + [entry])
 }
 
 // What some entries spell, and the index of the entry after them.
@@ -49,6 +61,42 @@ spec fn layer_at(entries: [Entry], at: Int, home: Home, depth: Int) -> Layer? {
   if inner.text != wrapped.decoded.bytes { return none }
   rest = try layer_at(entries, inner.end, home, depth)
   Layer { text: plain + wrapped.text + rest.text, end: rest.end }
+}
+
+spec fn Entry.is_kind(self, kind: Alphabet) -> Bool {
+  @wrapped is some(wrapped) and wrapped.decoded.description.layout.alphabet == kind
+}
+
+// Only the outermost layer keeps its plain bytes in the text stream.
+spec fn is_total(tally: Tally, kind: Alphabet, entries: [Entry]) -> Bool {
+  of_kind = entries.filter(entry => entry.is_kind(kind))
+  tally.stretches == of_kind.size
+    and tally.nested == of_kind.count(entry => entry.home != :text)
+    and tally.text_bytes == of_kind.sum(entry => entry.wrapped?.text.size else 0)
+    and tally.decoded_bytes == of_kind.sum(entry => entry.wrapped?.decoded.bytes.size else 0)
+}
+
+spec fn is_counted(counts: Report, entries: [Entry]) -> Bool {
+  opaque
+
+  every kind: Alphabet { is_total(counts.tally(kind), kind, entries) }
+}
+
+proof fn counts_one_more(before: Report, after: Report, entries: [Entry], entry: Entry) {
+  require is_counted(before, entries)
+  require every kind: Alphabet {
+    (was, now) = (before.tally(kind), after.tally(kind))
+    if entry.is_kind(kind) and entry.wrapped is some(wrapped) {
+      now.stretches == was.stretches + 1
+        and now.nested == was.nested + Int(entry.home != :text)
+        and now.text_bytes == was.text_bytes + wrapped.text.size
+        and now.decoded_bytes == was.decoded_bytes + wrapped.decoded.bytes.size
+    } else {
+      now == was
+    }
+  }
+
+  claim is_counted(after, entries + [entry])
 }
 
 spec data Progress { entries: Int = 0 }
