@@ -25,6 +25,9 @@ pub data Packed { body: List<u8>, counts: Report }
 pub fn pack(input: [u8]) -> Packed {
   require input.size <= max_size
 
+  // The check below never fails, and nothing else can go wrong. Layers are proved to stop at four.
+  claim never panics except ["deep recursion"]
+  claim terminates
   claim restores_to(result.body, input)
   claim result.body.size <= input.size
 
@@ -46,6 +49,8 @@ pub fn pack(input: [u8]) -> Packed {
   write_stream(separated.descriptions, :every_byte, edit body)
   write_stream(separated.short_values, :every_byte, edit body)
   write_stream(separated.long_values, :skimming, edit body)
+  prove body == stored_streams(separated)
+  prove read_streams(body, input.size) == separated
   if body.size >= input.size {
     body = copy input
     counts = Report { dump_bytes: input.size, unwrapped_bytes: input.size }
@@ -57,7 +62,24 @@ pub fn pack(input: [u8]) -> Packed {
   Packed { body, counts }
 }
 
+spec fn stored_stream(stream: [u8], search: matcher.Search) -> List<u8> {
+  if stream.size > matcher.max_input { return [] }
+  packed = matcher.compress(stream, search)
+  leb128.encoding(stream.size) + leb128.encoding(packed.size) + packed
+}
+
+spec fn stored_streams(separated: Streams) -> List<u8> {
+  stored_stream(separated.text, :every_byte)
+    + stored_stream(separated.gaps, :every_byte)
+    + stored_stream(separated.descriptions, :every_byte)
+    + stored_stream(separated.short_values, :every_byte)
+    + stored_stream(separated.long_values, :skimming)
+}
+
 fn write_stream(stream: [u8], search: matcher.Search, edit body: List<u8>) {
+  proved require stream.size <= matcher.max_input
+  claim body == old body + stored_stream(stream, search)
+
   packed = matcher.compress(stream, search)
   leb128.put(edit body, u64(stream.size))
   cursor.put_length_prefixed(edit body, packed)
@@ -81,6 +103,11 @@ pub fn restore(body: [u8], size: BlockSize) -> List<u8> fails Damage {
 fn read_streams(body: [u8], size: BlockSize) -> Streams fails Damage | cursor.Error {
   // Whatever sizes an archive gives, its streams take no more room than a real block's could.
   claim if succeeds { result.size() <= size + 1 }
+  claim every separated: Streams {
+    if separated.size() <= size + 1 and body == stored_streams(separated) {
+      succeeds and result == separated
+    }
+  }
 
   var input = cursor.new(body), room: Size = size + 1
   text = read_stream(edit input, edit room)
@@ -93,6 +120,17 @@ fn read_streams(body: [u8], size: BlockSize) -> Streams fails Damage | cursor.Er
 }
 
 fn read_stream(edit input: Cursor, edit room: Size) -> List<u8> fails Damage | cursor.Error {
+  claim every stream: List<u8> {
+    every search: matcher.Search {
+      if stream.size <= old room <= matcher.max_input
+          and (old input.rest).starts_with(stored_stream(stream, search)) {
+        succeeds
+          and result == stream
+          and old input.rest == stored_stream(stream, search) + input.rest
+      }
+    }
+  }
+
   size = description.read_count(edit input)
   if size > room { fail Damage.malformed }
   room -= size

@@ -11,7 +11,7 @@ pub data Tally {
 
 fn Tally.wasted(self) -> Int { @text_bytes - @decoded_bytes }
 
-fn Tally.add(edit self, other: Tally) {
+inline fn Tally.add(edit self, other: Tally) {
   @stretches += other.stretches
   @nested += other.nested
   @text_bytes += other.text_bytes
@@ -35,7 +35,7 @@ pub data Report {
 
 pub fn Report.tally(self, alphabet: Alphabet) -> Tally { @by_alphabet[Int(alphabet)] }
 
-pub fn Report.count(edit self, alphabet: Alphabet, tally: Tally) {
+pub inline fn Report.count(edit self, alphabet: Alphabet, tally: Tally) {
   claim every kind: Alphabet {
     @tally(kind).is_sum((old self).tally(kind), if kind == alphabet { tally } else { Tally {} })
   }

@@ -48,6 +48,9 @@ pub data Split { streams: Streams, counts: Report }
 pub fn split(block: [u8]) -> Split {
   require block.size <= matcher.max_input
 
+  claim never panics except ["deep recursion"]
+  claim terminates
+
   // Joining undoes splitting.
   claim result.streams.join(block.size) == block
 
@@ -83,7 +86,8 @@ fn Streams.add_layer(
 ) {
   proved require @stores(entries) and is_counted(counts, entries)
   proved require (depth == 0) == (home == :text)
-  claim is_counted(counts, entries)
+  proved require @size() + text.size <= matcher.max_input and is_small(counts, @descriptions.size)
+  claim is_counted(counts, entries) and is_small(counts, @descriptions.size)
   claim @stores(entries) and (old entries).is_prefix_of(entries)
   claim every all: List<Entry> {
     if entries.is_prefix_of(all) {
@@ -104,7 +108,9 @@ fn Streams.add_layer(
   var written: Size = 0, scanned: Size = 0
   while depth < max_layers {
     invariant written <= scanned <= text.size
-    invariant is_counted(counts, entries)
+    decreases text.size - scanned
+    invariant @size() <= (old self).size() + written
+    invariant is_counted(counts, entries) and is_small(counts, @descriptions.size)
     invariant @stores(entries) and (old entries).is_prefix_of(entries)
     invariant every all: List<Entry> {
       if entries.is_prefix_of(all) and layer_at(all, entries.size, home, depth) is some(rest) {

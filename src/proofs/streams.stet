@@ -82,6 +82,17 @@ spec fn is_counted(counts: Report, entries: [Entry]) -> Bool {
   every kind: Alphabet { is_total(counts.tally(kind), kind, entries) }
 }
 
+// No count is more than this many stretches could make it, so none can overflow.
+spec fn is_small(counts: Report, stretches: Int) -> Bool {
+  every kind: Alphabet {
+    tally = counts.tally(kind)
+    0 <= tally.stretches <= stretches
+      and 0 <= tally.nested <= stretches
+      and 0 <= tally.text_bytes <= stretches * matcher.max_input
+      and 0 <= tally.decoded_bytes <= stretches * matcher.max_input
+  }
+}
+
 proof fn counts_one_more(before: Report, after: Report, entries: [Entry], entry: Entry) {
   require is_counted(before, entries)
   require every kind: Alphabet {
