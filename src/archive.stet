@@ -7,6 +7,8 @@
 //   4 bytes   the size of its body, which is never larger
 //   8 bytes   the CRC-64 of the dump up to its end, so that a lost or misplaced block is noticed
 //   the body  as block.stet describes it
+part proofs/archive
+
 import crc
 import parallel
 import ./block { BlockSize }
@@ -32,42 +34,186 @@ pub fn pack<E>(
 ) -> Report fails E {
   require block_size > 0
 
-  write(magic)
-  write([version])
+  // No dump can crash this, short of a total in the report that passes 2^63.
+  claim never panics except ["deep recursion", Report.add, report.Tally.add]
+
+  var received: ProofOnly<Received> = proof_only(Received {})
+  var sent: ProofOnly<Sent> = proof_only(Sent {})
+  pack_all(fill, write, block_size, edit received, edit sent)
+}
+
+fn pack_all<E>(
+  fill: fn(edit List<u8>, Size) fails E,
+  write: fn([u8]) fails E,
+  block_size: BlockSize,
+  edit received: ProofOnly<Received>,
+  edit sent: ProofOnly<Sent>,
+) -> Report fails E {
+  proved require block_size > 0 and received == Received {} and sent == Sent {}
+
+  // The input is read to its end, and what's written is a whole archive of exactly that.
+  claim if succeeds {
+    received.end is not none and any archive: Archive {
+      archive.is_whole() and archive.dump() == received.bytes and archive.bytes() == sent.bytes
+    }
+  }
+
+  // The report has the real sizes of both, and adds up.
+  claim if succeeds {
+    result.dump_bytes == received.bytes.size
+      and result.archive_bytes == sent.bytes.size
+      and result.adds_up()
+  }
+
+  send(write, magic, edit sent)
+  send(write, [version], edit sent)
   var checksum = u64(0), counts = Report { archive_bytes: magic.size + 1 }
   var carried = List<u8>()
+  spec var archive = Archive {}
   loop {
-    var batch = List<List<u8>>()
-    while batch.size < batch_size {
-      var input = carried.take()
-      fill(edit input, block_size)
-      if input.is_empty() { break }
-      if input.size == block_size { carried = input.split_off(scanner.cut_point(input)) }
-      batch.push(input)
-    }
+    invariant archive.is_sound() and not archive.has_ended() and checksum == archive.checksum()
+    invariant sent.bytes == archive.bytes() and received.bytes == archive.dump() + carried
+    invariant carried.size < block_size
+    invariant counts.dump_bytes == archive.dump().size
+      and counts.archive_bytes == sent.bytes.size
+      and counts.adds_up()
 
-    for i, packed in parallel.map(batch, input => block.pack(input)) {
-      checksum = crc.crc64(checksum, batch[i])
-      write(header(batch[i].size, packed.body.size, checksum))
-      write(packed.body)
+    spec dump_before = archive.dump()
+    batch = cut_batch(fill, block_size, edit carried, edit received)
+    all_packed = pack_batch(batch)
+    for i, packed in all_packed {
+      invariant archive.is_sound() and not archive.has_ended() and checksum == archive.checksum()
+      invariant sent.bytes == archive.bytes() and archive.dump() == dump_before + joined(batch[..i])
+      invariant counts.dump_bytes == archive.dump().size
+        and counts.archive_bytes == sent.bytes.size
+        and counts.adds_up()
+
+      frame = write_block(write, batch[i], packed.body, edit checksum, edit sent)
+      proof one_more_frame(archive, frame)
+      spec archive = archive.plus(frame)
       counts.add(packed.counts)
-      counts.archive_bytes += header_size
+      counts.add(Report { archive_bytes: header_size })
     }
 
     if batch.size < batch_size { break }
   }
 
-  write(header(0, 0, checksum))
-  counts.archive_bytes += header_size
+  last = write_block(write, [], [], edit checksum, edit sent)
+  proof one_more_frame(archive, last)
+  counts.add(Report { archive_bytes: header_size })
   counts
 }
 
+spec fn joined(batch: [List<u8>]) -> List<u8> { batch.flat_map(input => input) }
+
+// Reads the next few blocks. What's read beyond the last one's end is left in `carried`.
+fn cut_batch<E>(
+  fill: fn(edit List<u8>, Size) fails E,
+  block_size: BlockSize,
+  edit carried: List<u8>,
+  edit received: ProofOnly<Received>,
+) -> List<List<u8>> fails E {
+  proved require carried.size < block_size
+  claim if succeeds {
+    (old received.bytes).is_prefix_of(received.bytes)
+      and joined(result) + carried == old carried + received.bytes[old received.bytes.size..]
+  }
+
+  claim if succeeds { result.size <= batch_size and carried.size < block_size }
+  claim if succeeds {
+    every input in result { 0 < input.size <= block_size }
+  }
+
+  claim if succeeds and result.size < batch_size { carried.is_empty() and received.end is not none }
+
+  var batch = List<List<u8>>()
+  while batch.size < batch_size {
+    var input = carried.take()
+    receive(fill, edit input, block_size, edit received)
+    if input.is_empty() { break }
+    if input.size == block_size { carried = input.split_off(scanner.cut_point(input)) }
+    batch.push(input)
+  }
+
+  batch
+}
+
+fn pack_batch(batch: [List<u8>]) -> List<block.Packed> {
+  proved require every input in batch { input.size <= block.max_size }
+  claim result.size == batch.size
+  claim every i, packed in result {
+    packed.body.size <= batch[i].size
+      and block.restore(packed.body, batch[i].size) == batch[i]
+      and packed.counts.dump_bytes == batch[i].size
+      and packed.counts.archive_bytes == packed.body.size
+      and packed.counts.adds_up()
+  }
+
+  parallel.map(batch, input => block.pack(input))
+}
+
+fn write_block<E>(
+  write: fn([u8]) fails E,
+  input: [u8],
+  body: [u8],
+  edit checksum: u64,
+  edit sent: ProofOnly<Sent>,
+) -> ProofOnly<Frame> fails E {
+  proved require body.size <= input.size <= block.max_size
+    and block.restore(body, input.size) == input
+  claim if succeeds {
+    result.is_valid(old checksum)
+      and result.checksum() == checksum
+      and result.input == input
+      and result.body == body
+      and result.header.size == header_size
+      and sent.bytes == old sent.bytes + result.header + body
+  }
+
+  checksum = crc.crc64(checksum, input)
+  fields = header(input.size, body.size, checksum)
+  send(write, fields, edit sent)
+  send(write, body, edit sent)
+  proof_only(Frame { header: fields, body, input })
+}
+
 fn header(size: BlockSize, body_size: BlockSize, checksum: u64) -> List<u8> {
+  claim result.size == header_size and result.load_le32(0) == size
+  claim result.load_le32(4) == body_size and result.load_le64(8) == checksum
+
   var out = List<u8>()
   out.put_le32(u32(size))
   out.put_le32(u32(body_size))
   out.put_le64(checksum)
   out
+}
+
+// The claims only know of input and output that go through these two.
+fn receive<E>(
+  fill: fn(edit List<u8>, Size) fails E,
+  edit buffer: List<u8>,
+  size: Size,
+  edit received: ProofOnly<Received>,
+) fails E {
+  proved require buffer.size <= size
+  claim if succeeds {
+    (old buffer).is_prefix_of(buffer)
+      and buffer.size <= size
+      and received == (old received).after(buffer[old buffer.size..], buffer.size < size)
+  } else {
+    received == old received
+  }
+
+  had = buffer.size
+  fill(edit buffer, size)
+  received = proof_only(received.after(buffer[had..], buffer.size < size))
+}
+
+fn send<E>(write: fn([u8]) fails E, bytes: [u8], edit sent: ProofOnly<Sent>) fails E {
+  claim if succeeds { sent.bytes == old sent.bytes + bytes } else { sent == old sent }
+
+  write(bytes)
+  sent = proof_only(Sent { bytes: sent.bytes + bytes })
 }
 
 // Writes a block only once its checksum has matched. `fill` is as for `pack`.

@@ -29,6 +29,7 @@ pub fn pack(input: [u8]) -> Packed {
   claim never panics except ["deep recursion"]
   claim terminates
   claim restores_to(result.body, input)
+  claim restore(result.body, input.size) == input
   claim result.body.size <= input.size
 
   // The report has this block's real sizes, and they add up.
@@ -38,6 +39,8 @@ pub fn pack(input: [u8]) -> Packed {
   // Nothing is called wasted in a block that the archive holds as it is.
   claim if result.body == input {
     every tally in result.counts.by_alphabet { tally == Tally {} }
+  } else {
+    result.counts.by_alphabet == streams.split(input).counts.by_alphabet
   }
 
   split = streams.split(input)

@@ -81,6 +81,8 @@ fn open_input(input: Path?, output: Path?) -> io.Reader {
 
 // Appends input to `buffer` until it has `size` bytes, or the input ends.
 fn fill(edit reader: io.Reader, edit buffer: List<u8>, size: Size) {
+  claim (old buffer).is_prefix_of(buffer) and buffer.size <= max(size, old buffer.size)
+
   buffer.reserve_exact(size - buffer.size)
   while buffer.size < size and reader.fill(1) > 0 {
     count = min(reader.buffered().size, size - buffer.size)
