@@ -24,7 +24,7 @@ const header_size = 16
 // memory needed is the same on every machine.
 const batch_size = 4
 
-data StoredBlock { size: BlockSize, checksum: u64, body: List<u8> }
+data StoredBlock { size: BlockSize, checksum: u64, body: List<u8>, header: ProofOnly<List<u8>> }
 
 // `fill` appends input to a list until the list has the given size, or the input ends.
 pub fn pack<E>(
@@ -42,6 +42,7 @@ pub fn pack<E>(
   pack_all(fill, write, block_size, edit received, edit sent)
 }
 
+// `received` and `sent` cost nothing. They let the claims speak of all the input and output.
 fn pack_all<E>(
   fill: fn(edit List<u8>, Size) fails E,
   write: fn([u8]) fails E,
@@ -221,53 +222,245 @@ pub fn restore<E>(fill: fn(edit List<u8>, Size) fails E, write: fn([u8]) fails E
   // No archive can crash this. The only recursion is into layers, which is proved to stop at four.
   claim never panics except ["deep recursion"]
 
-  if read_up_to(fill, magic.size) != magic.bytes { fail Damage.not_an_archive }
-  if read_exactly(fill, 1) != [version] { fail Damage.unknown_version }
+  var received: ProofOnly<Received> = proof_only(Received {})
+  var sent: ProofOnly<Sent> = proof_only(Sent {})
+  restore_all(fill, write, edit received, edit sent)
+}
 
-  var checksum = u64(0), has_ended = false
-  while not has_ended {
-    var batch = List<StoredBlock>()
-    while batch.size < batch_size and not has_ended {
-      stored = read_block(fill)
-      has_ended = stored.size == 0
-      batch.push(stored)
-    }
+fn restore_all<E>(
+  fill: fn(edit List<u8>, Size) fails E,
+  write: fn([u8]) fails E,
+  edit received: ProofOnly<Received>,
+  edit sent: ProofOnly<Sent>,
+) fails E | Damage {
+  proved require received == Received {} and sent == Sent {}
 
-    for i, restored in restore_batch(batch) {
-      checksum = crc.crc64(checksum, restored)
-      if checksum != batch[i].checksum { fail Damage.wrong_checksum }
-      write(restored)
+  // A whole archive is never called damaged, and gives exactly its dump.
+  claim every whole: Archive {
+    if received.could_be(whole) {
+      not fails Damage and if succeeds { sent.bytes == whole.dump() }
     }
   }
 
-  if not read_up_to(fill, 1).is_empty() { fail Damage.trailing_bytes }
+  // Nothing else is accepted: no checksum is wrong, and nothing is missing or left over.
+  claim if succeeds {
+    received.end is not none and any whole: Archive {
+      whole.is_whole() and whole.bytes() == received.bytes and whole.dump() == sent.bytes
+    }
+  }
+
+  read_start(fill, edit received)
+  var checksum = u64(0), has_ended = false, done: ProofOnly<Archive> = proof_only(Archive {})
+  while not has_ended {
+    invariant done.is_sound() and has_ended == done.has_ended() and checksum == done.checksum()
+
+    // Between batches, all that has been read has been restored and written.
+    invariant received.bytes == done.bytes() and sent.bytes == done.dump()
+    invariant every whole: Archive {
+      if received.could_be(whole) { done.frames.is_prefix_of(whole.frames) }
+    }
+
+    batch = read_batch(fill, done, edit received)
+    write_batch(write, batch, edit checksum, edit done, edit sent)
+    has_ended = batch[batch.size - 1].size == 0
+  }
+
+  if not read_up_to(fill, 1, edit received).is_empty() { fail Damage.trailing_bytes }
+}
+
+fn read_start<E>(fill: fn(edit List<u8>, Size) fails E, edit received: ProofOnly<Received>)
+    fails E | Damage {
+  proved require received == Received {}
+  claim if succeeds { received.bytes == magic.bytes + [version] }
+  claim every whole: Archive {
+    if received.could_be(whole) { never fails Damage }
+  }
+
+  if read_up_to(fill, magic.size, edit received) != magic.bytes { fail Damage.not_an_archive }
+  if read_exactly(fill, 1, edit received) != [version] { fail Damage.unknown_version }
+}
+
+// Reads the next few blocks, stopping after the empty one. `done` has the blocks before them.
+fn read_batch<E>(
+  fill: fn(edit List<u8>, Size) fails E,
+  done: ProofOnly<Archive>,
+  edit received: ProofOnly<Received>,
+) -> List<StoredBlock> fails E | Damage {
+  proved require received.bytes == done.bytes() and not done.has_ended()
+  claim received.continues(old received)
+  claim if succeeds { 0 < result.size <= batch_size and is_batch(result) }
+  claim if succeeds { received.bytes == old received.bytes + stored_bytes(result) }
+  claim every whole: Archive {
+    if received.could_be(whole) and done.frames.is_prefix_of(whole.frames) {
+      not fails Damage and if succeeds { whole.has_at(done.frames.size, result) }
+    }
+  }
+
+  var batch = List<StoredBlock>(), has_ended = false
+  while batch.size < batch_size and not has_ended {
+    spec next = done.frames.size + batch.size
+
+    invariant has_ended == (batch.last() is some(last) and last.size == 0)
+    invariant every whole: Archive {
+      if received.could_be(whole) and done.frames.is_prefix_of(whole.frames) {
+        whole.has_at(done.frames.size, batch)
+          and received.bytes == whole.first(next).bytes()
+          and (has_ended or next < whole.frames.size)
+      }
+    }
+
+    stored = read_block(
+      fill,
+      proof_only(Progress { blocks: done.frames.size + batch.size }),
+      edit received,
+    )
+    has_ended = stored.size == 0
+    batch.push(stored)
+  }
+
+  batch
+}
+
+fn write_batch<E>(
+  write: fn([u8]) fails E,
+  batch: [StoredBlock],
+  edit checksum: u64,
+  edit done: ProofOnly<Archive>,
+  edit sent: ProofOnly<Sent>,
+) fails E | Damage {
+  proved require batch.size > 0 and is_batch(batch)
+  proved require done.is_sound()
+    and not done.has_ended()
+    and checksum == done.checksum()
+    and sent.bytes == done.dump()
+  claim if succeeds {
+    done.is_sound()
+      and done.has_ended() == (batch[batch.size - 1].size == 0)
+      and checksum == done.checksum()
+      and sent.bytes == done.dump()
+      and done.bytes() == (old done).bytes() + stored_bytes(batch)
+  }
+
+  claim every whole: Archive {
+    if whole.goes_on(old done, batch) {
+      not fails Damage and if succeeds { done.frames.is_prefix_of(whole.frames) }
+    }
+  }
+
+  prove every whole: Archive {
+    if whole.is_whole() and whole.has_at(done.frames.size, batch) {
+      every i in 0..batch.size {
+        batch[i].restores_to(whole.frames[done.frames.size + i].input)
+      }
+    }
+  }
+
+  for i, restored in restore_batch(batch) {
+    invariant done.is_sound() and done.has_ended() == (i > 0 and batch[i - 1].size == 0)
+    invariant checksum == done.checksum() and sent.bytes == done.dump()
+    invariant done.frames.size == old done.frames.size + i
+    invariant every whole: Archive {
+      if whole.goes_on(old done, batch) { done.frames.is_prefix_of(whole.frames) }
+    }
+
+    spec frame = Frame { header: batch[i].header, body: batch[i].body, input: restored }
+    prove every whole: Archive {
+      if whole.goes_on(old done, batch) {
+        whole.frames[done.frames.size] == frame and frame.is_valid(checksum)
+      }
+    }
+
+    checksum = crc.crc64(checksum, restored)
+    if checksum != batch[i].checksum { fail Damage.wrong_checksum }
+    send(write, restored, edit sent)
+    proof one_more_frame(done, frame)
+    done = proof_only(done.plus(frame))
+  }
 }
 
 fn restore_batch(batch: [StoredBlock]) -> List<List<u8>> fails Damage {
   claim if succeeds { result.size == batch.size }
+  claim if succeeds {
+    every i, restored in result {
+      restored.size == batch[i].size and batch[i].restores_to(restored)
+    }
+  }
+
+  claim if every stored in batch { block.restore(stored.body, stored.size) succeeds } { succeeds }
 
   parallel.map(batch, stored => block.restore(stored.body, stored.size))
 }
 
-fn read_block<E>(fill: fn(edit List<u8>, Size) fails E) -> StoredBlock fails E | Damage {
-  fields = read_exactly(fill, header_size)
+fn read_block<E>(
+  fill: fn(edit List<u8>, Size) fails E,
+  at: ProofOnly<Progress>,
+  edit received: ProofOnly<Received>,
+) -> StoredBlock fails E | Damage {
+  claim received.continues(old received)
+  claim if succeeds {
+    result.matches_header() and received.bytes == old received.bytes + result.header + result.body
+  }
+
+  claim every whole: Archive {
+    if received.could_be(whole)
+        and 0 <= at.blocks < whole.frames.size
+        and old received.bytes == whole.first(at.blocks).bytes() {
+      not fails Damage
+        and if succeeds {
+          result.is_of(whole.frames[at.blocks])
+            and received.bytes == whole.first(at.blocks + 1).bytes()
+            and (result.size == 0) == (at.blocks == whole.frames.size - 1)
+        }
+    }
+  }
+
+  prove every whole: Archive {
+    if whole.is_whole() and 0 <= at.blocks < whole.frames.size { whole.has_frame(at.blocks) }
+  } by {
+    frame_is_there(whole, at.blocks)
+  }
+
+  fields = read_exactly(fill, header_size, edit received)
   size = BlockSize.of(Int(fields.load_le32(0))) else fail Damage.malformed
   body_size = Int(fields.load_le32(4))
   if body_size > size { fail Damage.malformed }
-  StoredBlock { size, checksum: fields.load_le64(8), body: read_exactly(fill, body_size) }
+  body = read_exactly(fill, body_size, edit received)
+  StoredBlock { size, checksum: fields.load_le64(8), body, header: proof_only(fields) }
 }
 
-fn read_exactly<E>(fill: fn(edit List<u8>, Size) fails E, size: BlockSize) -> List<u8>
-    fails E | Damage {
-  claim if succeeds { result.size == size }
+fn read_exactly<E>(
+  fill: fn(edit List<u8>, Size) fails E,
+  size: BlockSize,
+  edit received: ProofOnly<Received>,
+) -> List<u8> fails E | Damage {
+  claim received.continues(old received)
+  claim if succeeds {
+    result.size == size and received.bytes == old received.bytes + result
+  }
 
-  bytes = read_up_to(fill, size)
+  claim every whole: Archive {
+    if received.could_be(whole) and old received.bytes.size + size <= whole.bytes().size {
+      never fails Damage
+    }
+  }
+
+  bytes = read_up_to(fill, size, edit received)
   if bytes.size != size { fail Damage.truncated }
   bytes
 }
 
-fn read_up_to<E>(fill: fn(edit List<u8>, Size) fails E, size: BlockSize) -> List<u8> fails E {
+fn read_up_to<E>(
+  fill: fn(edit List<u8>, Size) fails E,
+  size: BlockSize,
+  edit received: ProofOnly<Received>,
+) -> List<u8> fails E {
+  claim if succeeds {
+    result.size <= size and received == (old received).after(result, result.size < size)
+  } else {
+    received == old received
+  }
+
   var bytes = List<u8>()
-  fill(edit bytes, size)
+  receive(fill, edit bytes, size, edit received)
   bytes
 }

@@ -62,10 +62,82 @@ proof fn one_more_frame(archive: Archive, frame: Frame) {
 
 // All that `fill` has given and `write` has been given. `end` is how much had been received when
 // `fill` first came up short.
-spec data Received { bytes: List<u8> = [], end: Int? = none }
+spec data Received { bytes: List<u8> = [], end: Int? = none } where (end else 0) <= bytes.size
 spec data Sent { bytes: List<u8> = [] }
 
 spec fn Received.after(self, more: [u8], is_short: Bool) -> Received {
   bytes = @bytes + more
   Received { bytes, end: if @end is none and is_short { bytes.size } else { @end } }
+}
+
+spec fn Received.continues(self, earlier: Received) -> Bool {
+  earlier.bytes.is_prefix_of(@bytes) and (earlier.end is none or @end == earlier.end)
+}
+
+// Nothing that has been received so far shows that the input isn't this whole archive.
+spec fn Received.could_be(self, whole: Archive) -> Bool {
+  whole.is_whole()
+    and @bytes.is_prefix_of(whole.bytes())
+    and (@end is none or @end == whole.bytes().size)
+}
+
+spec data Progress { blocks: Int }
+
+spec fn StoredBlock.matches_header(self) -> Bool {
+  @header.size == 16
+    and @header.load_le32(0) == @size
+    and @header.load_le32(4) == @body.size <= @size
+    and @header.load_le64(8) == @checksum
+}
+
+spec fn StoredBlock.is_of(self, frame: Frame) -> Bool {
+  @header == frame.header and @body == frame.body
+}
+
+spec fn StoredBlock.restores_to(self, input: [u8]) -> Bool {
+  block.restore(@body, @size) returns restored and restored == input
+}
+
+// Only the last block of a batch may be the empty one that ends the archive.
+spec fn is_batch(batch: [StoredBlock]) -> Bool {
+  every i in 0..batch.size {
+    batch[i].matches_header() and (i == batch.size - 1 or batch[i].size > 0)
+  }
+}
+
+spec fn stored_bytes(batch: [StoredBlock]) -> List<u8> {
+  batch.flat_map(stored => stored.header + stored.body)
+}
+
+spec fn Archive.has_at(self, at: Int, batch: [StoredBlock]) -> Bool {
+  0 <= at
+    and at + batch.size <= @frames.size
+    and every i in 0..batch.size { batch[i].is_of(@frames[at + i]) }
+}
+
+// This whole archive starts with the blocks that are done, and the batch comes next.
+spec fn Archive.goes_on(self, done: Archive, batch: [StoredBlock]) -> Bool {
+  @is_whole() and done.frames.is_prefix_of(@frames) and @has_at(done.frames.size, batch)
+}
+
+spec fn Archive.first(self, count: Int) -> Archive {
+  if 0 <= count <= @frames.size { Archive { frames: @frames[..count] } } else { self }
+}
+
+// A frame is valid, and its bytes follow those of the frames before it.
+spec fn Archive.has_frame(self, i: Int) -> Bool {
+  0 <= i < @frames.size
+    and @frames[i].is_valid(@checksum_before(i))
+    and @frames[i].input.is_empty() == (i == @frames.size - 1)
+    and @first(i + 1).bytes() == @first(i).bytes() + @frames[i].header + @frames[i].body
+    and @first(i + 1).bytes().is_prefix_of(@bytes())
+}
+
+proof fn frame_is_there(whole: Archive, i: Int) {
+  require whole.is_whole(), 0 <= i < whole.frames.size
+  claim whole.has_frame(i)
+
+  prove whole.frames == whole.frames[..i + 1] + whole.frames[i + 1..]
+
+  flat_map_join(whole.frames[..i + 1], whole.frames[i + 1..], frame => frame.header + frame.body)
 }
