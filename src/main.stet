@@ -46,6 +46,10 @@ fn main() -> u8 {
 }
 
 fn run(command: Command) {
+  // A file only changes by being replaced whole, and only after the input is known to be another.
+  claim never uses files except [files.read, io.save_or_print]
+  claim before io.save_or_print(output, _) { open_input(output: output) returned _ }
+
   match command {
     :pack(options) => {
       counts = pack(options.dump?.path(), options.output?.path())
@@ -72,6 +76,10 @@ fn restore(input: Path?, output: Path?) {
 }
 
 fn open_input(input: Path?, output: Path?) -> io.Reader {
+  claim if succeeds and input is some(from) and output is some(to) {
+    io.is_same_file(from, to) returned false
+  }
+
   if input is some(from) and output is some(to) and io.is_same_file(from, to) {
     fail cli.invalid("unwrap", "the output would replace the input")
   }
