@@ -67,6 +67,7 @@ pub fn cut_point(text: [u8]) -> Size {
   require 0 < text.size <= matcher.max_input
 
   claim never panics
+  claim terminates
   claim text.size / 2 < result <= text.size
 
   var run_start = text.size

@@ -162,6 +162,8 @@ fn tally_of(decoded: stretch.Decoded, text_size: Size, depth: Depth) -> Tally {
 
 // Adds a stretch's gap and description, or returns false if converting it wouldn't save space.
 fn Streams.describe(edit self, decoded: stretch.Decoded, gap: Size, text_size: Size) -> Bool {
+  proved require decoded.is_valid() and text_size == decoded.description.layout.text_size()
+
   // What's added here, the stretch's bytes and its end mark come to less than its text.
   claim if result {
     @size() - (old self).size() + decoded.bytes.size + 1 < text_size
