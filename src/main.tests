@@ -3,6 +3,7 @@ import server/scenarios {
   CommandResult, check_all_or_nothing, check_concurrent, read_file, read_file_bytes, run_command,
   write_file,
 }
+import sim
 
 const dump = "1\tann@example.com\tpaid\n2\tbob@example.com\tpaid\n"
 
@@ -71,6 +72,29 @@ test "whatever fails, restoring leaves the old file or the whole dump" with scen
 
 test "two runs that write one archive act as if one ran after the other" with scenarios {
   with_tool(() => check_concurrent("pack dump -o kept", "pack other -o kept"))
+}
+
+test "whenever a dump is written again, a saved archive has all of one version" with scenarios {
+  // Each takes more than one read.
+  (first, second) = ("1\n".repeat(4000), "2\n".repeat(each(3000, 4000, 5000)))
+  operation = each(1..=30)
+  with_tool(() => {
+    write_file("dump", first)
+    (packed, rewritten) = sim.pause_at_file_operation(
+      operation,
+      1m,
+      () => run_command("pack dump -o kept"),
+      _ => write_file("dump", second),
+    )
+
+    // The last pause comes too late, so no operation was left out.
+    if operation == 30 { expect rewritten is none }
+    if rewritten is none or packed.exit_code == 0 {
+      expect [first, second].has(run_command("restore kept").stdout)
+    } else {
+      expect packed.exit_code == 2 and read_file("kept") == "last night's"
+    }
+  })
 }
 
 test "the report, worked by hand" with scenarios {
