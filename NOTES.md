@@ -26,6 +26,8 @@
   as `\/`.
 - Padding, a UUID's dashes and the line breaks inside a stretch count as waste.
 - A block that packing wouldn't shrink is stored as it is, and the report counts no stretch in it.
+- A file whose size or time changes while it's being read is refused, with exit code 2. That goes
+  for `< dump` too, but not for a pipe, or for standard input that's already partly read.
 - `-o` replaces an existing file without asking, but refuses to replace the named input.
 - A run that's killed leaves a hidden temporary file beside the `-o` file. The next run that writes
   that file removes it.

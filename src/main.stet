@@ -59,23 +59,27 @@ fn run(command: Command) {
   }
 }
 
-fn pack(input: Path?, output: Path?) -> Report {
-  var reader = open_input(input, output), counts = Report {}
-  io.save_or_print(output, write => {
-    counts = archive.pack((edit buffer, size) => fill(edit reader, edit buffer, size), write)
+fn pack(from: Path?, to: Path?) -> Report {
+  var input = open_input(from, to), counts = Report {}
+  io.save_or_print(to, write => {
+    counts = archive.pack((edit buffer, size) => input.fill(edit buffer, size), write)
   })
 
   counts
 }
 
-fn restore(input: Path?, output: Path?) {
-  var reader = open_input(input, output)
-  io.save_or_print(output, write => {
-    archive.restore((edit buffer, size) => fill(edit reader, edit buffer, size), write)
+fn restore(from: Path?, to: Path?) {
+  var input = open_input(from, to)
+  io.save_or_print(to, write => {
+    archive.restore((edit buffer, size) => input.fill(edit buffer, size), write)
   })
 }
 
-fn open_input(input: Path?, output: Path?) -> io.Reader {
+// A pipe or a terminal isn't watched, since what it has given can't change.
+type Input { reader: io.Reader, watched: WatchedFile? = none }
+type WatchedFile { file: io.File, when_opened: io.Stat }
+
+fn open_input(input: Path?, output: Path?) -> Input {
   claim if succeeds and input is some(from) and output is some(to) {
     io.is_same_file(from, to) returned false
   }
@@ -84,17 +88,29 @@ fn open_input(input: Path?, output: Path?) -> io.Reader {
     fail cli.invalid("unwrap", "the output would replace the input")
   }
 
-  io.reader_or_stdin(input)
+  opened = if input is some(path) { io.open(path) } else { io.open_stdin() }
+  file = take opened else return Input { reader: io.stdin() }
+  when_opened = file.stat()
+  if when_opened.kind is not :file { return Input { reader: file.into_reader() } }
+  Input { reader: file.reader(), watched: WatchedFile { file, when_opened } }
 }
 
-// Appends input to `buffer` until it has `size` bytes, or the input ends.
-fn fill(edit reader: io.Reader, edit buffer: List<u8>, size: Size) {
+// Appends input to `buffer` until it has `size` bytes, or the input ends. A file that has changed
+// since it was opened fails in place of ending, so that its archive never gets an end block.
+fn Input.fill(edit self, edit buffer: List<u8>, size: Size) {
   claim (old buffer).is_prefix_of(buffer) and buffer.size <= max(size, old buffer.size)
 
   buffer.reserve_exact(size - buffer.size)
-  while buffer.size < size and reader.fill(1) > 0 {
-    count = min(reader.buffered().size, size - buffer.size)
-    buffer.extend(reader.buffered()[..count])
-    reader.skip(count)
+  while buffer.size < size {
+    if @reader.fill(1) == 0 { return @check_unchanged() }
+    count = min(@reader.buffered().size, size - buffer.size)
+    buffer.extend(@reader.buffered()[..count])
+    @reader.skip(count)
+  }
+}
+
+fn Input.check_unchanged(self) {
+  if @watched is some(watched) and watched.file.stat() != watched.when_opened {
+    fail watched.file.error(:changed)
   }
 }
