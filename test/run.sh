@@ -29,6 +29,10 @@ expect_exit 1 "$PROGRAM" restore short -o back
 expect_text err 'cut short'
 test ! -e back
 
+cp dump only_copy
+expect_exit 2 sh -c '"$PROGRAM" pack only_copy >> only_copy'
+cmp dump only_copy
+
 expect_exit 2 "$PROGRAM" pack missing
 expect_text err 'no such file or folder'
 
