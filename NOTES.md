@@ -28,7 +28,8 @@
 - A block that packing wouldn't shrink is stored as it is, and the report counts no stretch in it.
 - A file whose size or time changes while it's being read is refused, with exit code 2. That goes
   for `< dump` too, but not for a pipe, or for standard input that's already partly read.
-- `-o` replaces an existing file without asking, but refuses to replace the named input.
+- `-o` replaces an existing file without asking. An output that's the input is refused, even if it's
+  reached by a link or a redirection. After `> dump`, though, the shell has already emptied it.
 - A run that's killed leaves a hidden temporary file beside the `-o` file. The next run that writes
   that file removes it.
 - Restoring a damaged archive to standard output may print a correct start of the dump before it

@@ -80,11 +80,9 @@ type Input { reader: io.Reader, watched: WatchedFile? = none }
 type WatchedFile { file: io.File, when_opened: io.Stat }
 
 fn open_input(input: Path?, output: Path?) -> Input {
-  claim if succeeds and input is some(from) and output is some(to) {
-    io.is_same_file(from, to) returned false
-  }
+  claim if succeeds { would_overwrite(input, output) returned false }
 
-  if input is some(from) and output is some(to) and io.is_same_file(from, to) {
+  if would_overwrite(input, output) {
     fail cli.invalid("unwrap", "the output would replace the input")
   }
 
@@ -93,6 +91,13 @@ fn open_input(input: Path?, output: Path?) -> Input {
   when_opened = file.stat()
   if when_opened.kind is not :file { return Input { reader: file.into_reader() } }
   Input { reader: file.reader(), watched: WatchedFile { file, when_opened } }
+}
+
+// A standard stream may be redirected to a file. One terminal or socket can safely be both.
+fn would_overwrite(input: Path?, output: Path?) -> Bool {
+  source = io.stat(input else "/dev/stdin") else return false
+  target = io.stat(output else "/dev/stdout") else return false
+  source.is_same_file(target) and source.kind is not (:char_device | :socket)
 }
 
 // Appends input to `buffer` until it has `size` bytes, or the input ends. A file that has changed
