@@ -43,6 +43,11 @@ test "a picture is stored once, however its copies are spelled" {
   expect pack(spellings.join("\t")).body.size < picture.size + 100
 }
 
+test "a picture in capital hex is halved, even if it starts with several As" {
+  picture = concat([[0xaa; 3], noise(5000)])
+  expect pack("0x{codec.hex(picture).upper_ascii()}").body.size < picture.size + 50
+}
+
 test "a stream that's larger than its block is refused" {
   var body = List<u8>()
   for _ in 0..5 { write_stream(List.filled(300, u8(0)), :skimming, edit body) }
