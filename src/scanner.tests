@@ -45,6 +45,21 @@ test "hex is found as databases write it" {
   expect marked("0x{md5.repeat(20)}") == "0xhex<{md5.repeat(20)}>"
 }
 
+test "whatever its digits are, what a database marks as hex is found whole" (runs: List<(u8, u8)>) {
+  var digits = List<u8>()
+  for (pick, count) in runs { digits.grow_by(count, "ABCDEFabcdef0123456789"[pick % 22]) }
+  value = digits.into_text_lossy() + md5
+  (before, after) = each(("(0x", ")"), ("X'", "'"), ("x'", "'"), (`\x`, ""), (`\\x`, "\t"))
+  expect marked("{before}{value}{after}") == "{before}hex<{value}>{after}"
+}
+
+test "unmarked hex is found whole, wherever up to half of its digits are As" (places: u16) {
+  start = List.filled_by(16, i => if (places >> i) & 1 == 0 { u8('A') } else { u8('7') })
+  value = start.into_text_lossy() + each(md5[..16], md5.repeat(20)).upper_ascii()
+  before = each("", "user_")
+  expect marked("{before}{value}") == "{before}hex<{value}>"
+}
+
 test "names, numbers and rulers are left alone" {
   text = each(
     "customer_billing_address_id",
@@ -72,6 +87,11 @@ test "zeros in base64 aren't taken for hex" {
   zeros = "A".repeat(each(20, 400))
   text = "{each("", token)}{zeros}{token}"
   expect marked(text) == "base64<{text}>"
+}
+
+test "base64 of nothing but zeros isn't taken for hex, at any length" {
+  zeros = "A".repeat(each(16..300))
+  expect marked(zeros) == "base64<{zeros}>"
 }
 
 test "a stretch goes on over any kind of line break" {
