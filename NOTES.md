@@ -20,6 +20,8 @@
 ## Other rules that a user would notice
 - A stretch needs at least 16 digits on its first line, or 32 if they're all decimal.
 - Base64 is told from a long name by its share of capitals, so a few short tokens stay as text.
+- Digits that start with mostly capital As are taken for base64's zeros, unless `0x`, `\x`, `X'` or
+  `x'` marks them as hex.
 - Base64 with none of `+ / - _` is reported as base64, and not as base64url.
 - A line break may be LF or CR LF, plain or escaped once or twice with backslashes, with up to 32
   spaces of indentation. A stretch ends where the kind of break changes, or at another escape such

@@ -20,6 +20,12 @@ const base64_digits = ascii_set_where(c => c.is_letter() or c.is_digit() or c is
 const base64_url_digits = ascii_set_where(c => c.is_letter() or c.is_digit() or c is '-' | '_')
 const ulid_digits = ascii_set_where(c => identifier.ulid_digits.bytes.has(c.lower_ascii()))
 
+// These divide a run into words, as in a path or in user_5f3a….
+const separators = ascii_set("/-_")
+
+// How Postgres and SQLite begin a blob. MySQL's 0x is different, in being a part of the run.
+const hex_marks = [`\x`, "X'", "x'"]
+
 // A run is judged by this much of its start.
 const head_size = 256
 
@@ -171,18 +177,42 @@ fn hex_in_run(text: [u8], run_start: Size, head_end: Size) -> Found? {
   start = try find_run_of(text[..head_end], run_start, hex_digits)
   end = text[..head_end].skip(start, hex_digits)
 
-  // Base64 spells zeros as AAAA, and a long run of it may hold a few hex digits by chance.
-  is_long_run = head_end - run_start == head_size
-  is_whole_run = start == run_start and end == head_end and not is_long_run
-  if not is_whole_run and text[start..start + min_run].count(c => c == 'A') >= 6 { return none }
-  if is_long_run and end < head_end { return none }
+  if looks_like_hex(text[..head_end], run_start, start, end) {
+    stretch_at(text, start, :hex, hex_digits)
+  } else {
+    none
+  }
+}
 
-  if end - start < min_hex_without_letters and text[..end].skip(start, decimal_digits) == end {
-    return none
+// Judges the hex digits from `start` to `end`. `text` ends where their run's head does.
+fn looks_like_hex(text: [u8], run_start: Size, start: Size, end: Size) -> Bool {
+  require run_start <= start, start + min_run <= end <= text.size
+
+  digits = text[start..end]
+  if digits.size < min_hex_without_letters and digits.skip(0, decimal_digits) == digits.size {
+    return false
   }
 
-  stretch_at(text, start, :hex, hex_digits)
+  // A long run of base64 may hold a few hex digits by chance.
+  if text.size - run_start == head_size and end < text.size { return false }
+
+  // With many As, it takes more to tell it from base64.
+  if digits[..min_run].count(c => c == 'A') < 6 { return true }
+  has_hex_mark(text[..start], run_start)
+    or (is_word(text, run_start, start, end) and not is_mostly_zeros(digits))
 }
+
+fn has_hex_mark(before: [u8], run_start: Size) -> Bool {
+  before[run_start..] == "0x".bytes or hex_marks.any(mark => before.ends_with(mark))
+}
+
+fn is_word(text: [u8], run_start: Size, start: Size, end: Size) -> Bool {
+  (start == run_start or separators.has(text[start - 1]))
+    and (end == text.size or separators.has(text[end]))
+}
+
+// Base64 spells zeros as AAAA, which would pass for hex.
+fn is_mostly_zeros(digits: [u8]) -> Bool { 2 * digits.count(c => c == 'A') > digits.size }
 
 fn base64_in_run(text: [u8], start: Size, head_end: Size) -> Found? {
   claim if result is some(found) { found.lies_in(start, text.size) }
