@@ -130,3 +130,11 @@ test "what's nearly an identifier isn't one" {
   text = each(uuid.replace("e8", "g8"), uuid.replace("b-", "-b"), "8" + ulid[1..], "1".repeat(26))
   expect marked(text) == text
 }
+
+test "a ULID in the middle of a path is found" {
+  expect marked("/users/{ulid}/avatar.png") == "/users/ulid<{ulid}>/avatar.png"
+}
+
+test "each hash in a long path is found" {
+  expect marked("/{md5}".repeat(10)) == "/hex<{md5}>".repeat(10)
+}
