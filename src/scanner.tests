@@ -1,3 +1,6 @@
+import codec
+import ./samples { noise, uuid_for }
+
 // Shows what is found, as in "id=hex<c0ffee>;".
 fn marked(text: [u8]) -> Text {
   var out = List<u8>(), at: Size = 0
@@ -137,4 +140,40 @@ test "a ULID in the middle of a path is found" {
 
 test "each hash in a long path is found" {
   expect marked("/{md5}".repeat(10)) == "/hex<{md5}>".repeat(10)
+}
+
+type IdKind = object_id | sha256 | uuid | ulid | ulid_ending_in_hex
+data Id { kind: IdKind, seed: u8, is_upper: Bool }
+
+fn Id.text(self) -> Text {
+  lower = match @kind {
+    :object_id => "5f{codec.hex(noise(11, @seed))}"
+    :sha256 => codec.hex(noise(32, @seed))
+    :uuid => uuid_for(@seed)
+    :ulid => "01h" + noise(23, @seed).map(n => identifier.ulid_digits[n % 32]).into_text_lossy()
+    :ulid_ending_in_hex => "01arz3ndek{codec.hex(noise(8, @seed))}"
+  }
+
+  if @is_upper { lower.upper_ascii() } else { lower }
+}
+
+fn Id.marked(self) -> Text {
+  match @kind {
+    :object_id | :sha256 => "hex<{@text()}>"
+    :uuid => "uuid<{@text()}>"
+    :ulid | :ulid_ending_in_hex => "ulid<{@text()}>"
+  }
+}
+
+test "an identifier is found as what it is, wherever it stands in a path" (steps: List<(Id, u8)>) {
+  separator = each("/", "-", "_")
+  filler = each("users", "1700000000000000") + separator
+  var path = "", expected = ""
+  for (id, fillers) in steps {
+    before = filler.repeat(fillers % 64)
+    path.add("{before}{id.text()}{separator}")
+    expected.add("{before}{id.marked()}{separator}")
+  }
+
+  expect marked(path) == expected
 }
