@@ -22,6 +22,8 @@
 - Base64 is told from a long name by its share of capitals, so a few short tokens stay as text.
 - Digits that start with mostly capital As are taken for base64's zeros, unless `0x`, `\x`, `X'` or
   `x'` marks them as hex.
+- A ULID has to be in one case, and stand alone or between any of `/ - _`. One that has only hex
+  digits is reported as hex.
 - Base64 with none of `+ / - _` is reported as base64, and not as base64url.
 - A line break may be LF or CR LF, plain or escaped once or twice with backslashes, with up to 32
   spaces of indentation. A stretch ends where the kind of break changes, or at another escape such

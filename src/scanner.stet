@@ -29,6 +29,10 @@ const hex_marks = [`\x`, "X'", "x'"]
 // A run is judged by this much of its start.
 const head_size = 256
 
+// If nothing is found there, the next head starts this far back. That takes in an identifier which
+// the last one cut short, and is a whole number of base64's groups.
+const head_overlap = 36
+
 // Shorter runs of decimal digits are taken for numbers.
 const min_hex_without_letters = 32
 
@@ -59,11 +63,11 @@ pub fn next(text: [u8], from: Size) -> Found? {
     head_end = text.first_items(start + head_size).skip(start, run_characters)
     uuid = uuid_in_run(text[..head_end], start)
     if uuid?.start == start { return uuid }
-    if hex_in_run(text, start, uuid?.start else head_end) is some(found) { return found }
-    if (uuid else ulid_in_run(text[..head_end], start)) is some(found) { return found }
-
+    id = ulid_in_run(text[..uuid?.start else head_end], start) else uuid
+    if (hex_in_run(text, start, id?.start else head_end) else id) is some(found) { return found }
     if base64_in_run(text, start, head_end) is some(found) { return found }
-    at = head_end
+
+    at = if head_end - start == head_size { head_end - head_overlap } else { head_end }
   }
 }
 
@@ -154,34 +158,45 @@ fn is_uuid(text: [u8]) -> Bool {
   [8, 13, 18, 23].all(at => text[at] == '-') and text.count(c => hex_digits.has(c)) == 32
 }
 
-// A ULID has no dashes to know it by. So it has to be all of its run, or follow a prefix such as
-// user_, and have its letters in one case.
+// A ULID has no dashes to know it by, so it has to be a whole word.
 fn ulid_in_run(text: [u8], run_start: Size) -> Found? {
   claim if result is some(found) { found.lies_in(run_start, text.size) }
 
-  start = text.size - identifier.ulid_size
-  if start < run_start or text.size - run_start == head_size { return none }
-  if start > run_start and text[start - 1] is not ('_' | '-' | '/') { return none }
-  if text[start] is not '0'..='7' or text.skip(start, ulid_digits) < text.size { return none }
-  if text[start..].any(c => c is 'a'..='z') == text[start..].any(c => c is 'A'..='Z') {
-    return none
+  for start in run_start..=text.size - identifier.ulid_size {
+    end = start + identifier.ulid_size
+    if is_word(text, run_start, start, end) and looks_like_ulid(text[start..end]) {
+      return Found { start, end, layout: Layout { alphabet: :ulid, digits: identifier.ulid_size } }
+    }
   }
 
-  Found { start, end: text.size, layout: Layout { alphabet: :ulid, digits: identifier.ulid_size } }
+  none
 }
+
+fn looks_like_ulid(word: [u8]) -> Bool {
+  word.size == identifier.ulid_size
+    and word[0] is '0'..='7'
+    and has_only(word, ulid_digits)
+    and not has_only(word, hex_digits)
+    and word.any(c => c is 'a'..='z') != word.any(c => c is 'A'..='Z')
+    and not is_mostly_zeros(word)
+}
+
+inline fn has_only(word: [u8], digits: AsciiSet) -> Bool { word.skip(0, digits) == word.size }
 
 // Hex may be only part of its run, as in 0x5f3a…, user_5f3a… or a path.
 fn hex_in_run(text: [u8], run_start: Size, head_end: Size) -> Found? {
   claim if result is some(found) { found.lies_in(run_start, text.size) }
 
-  start = try find_run_of(text[..head_end], run_start, hex_digits)
-  end = text[..head_end].skip(start, hex_digits)
-
-  if looks_like_hex(text[..head_end], run_start, start, end) {
-    stretch_at(text, start, :hex, hex_digits)
-  } else {
-    none
+  head = text[..head_end]
+  var end = run_start
+  while find_run_of(head, end, hex_digits) is some(start) {
+    end = head.skip(start, hex_digits)
+    if looks_like_hex(head, run_start, start, end) {
+      return stretch_at(text, start, :hex, hex_digits)
+    }
   }
+
+  none
 }
 
 // Judges the hex digits from `start` to `end`. `text` ends where their run's head does.
@@ -189,17 +204,15 @@ fn looks_like_hex(text: [u8], run_start: Size, start: Size, end: Size) -> Bool {
   require run_start <= start, start + min_run <= end <= text.size
 
   digits = text[start..end]
-  if digits.size < min_hex_without_letters and digits.skip(0, decimal_digits) == digits.size {
-    return false
-  }
+  if digits.size < min_hex_without_letters and has_only(digits, decimal_digits) { return false }
 
   // A long run of base64 may hold a few hex digits by chance.
-  if text.size - run_start == head_size and end < text.size { return false }
+  is_whole_word = is_word(text, run_start, start, end)
+  if text.size - run_start == head_size and end < text.size and not is_whole_word { return false }
 
   // With many As, it takes more to tell it from base64.
   if digits[..min_run].count(c => c == 'A') < 6 { return true }
-  has_hex_mark(text[..start], run_start)
-    or (is_word(text, run_start, start, end) and not is_mostly_zeros(digits))
+  has_hex_mark(text[..start], run_start) or (is_whole_word and not is_mostly_zeros(digits))
 }
 
 fn has_hex_mark(before: [u8], run_start: Size) -> Bool {

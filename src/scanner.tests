@@ -134,6 +134,11 @@ test "what's nearly an identifier isn't one" {
   expect marked(text) == text
 }
 
+test "base64's zeros between two slashes aren't taken for an identifier" {
+  text = "{token}/4{"A".repeat(24)}{each("D", "P")}/{token.repeat(each(1, 10))}"
+  expect marked(text) == "base64<{text}>"
+}
+
 test "a ULID in the middle of a path is found" {
   expect marked("/users/{ulid}/avatar.png") == "/users/ulid<{ulid}>/avatar.png"
 }
