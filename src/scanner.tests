@@ -120,6 +120,10 @@ test "a long name above a value isn't taken for its first line" {
   expect marked("customer_reference_id\n{md5}\n") == "customer_reference_id\nhex<{md5}>\n"
 }
 
+test "a heading with many capitals doesn't turn the hashes below it into base64" {
+  expect marked("FileSHA256Checksum\n{md5}\n{md5}\n").ends_with("\nhex<{md5}\n{md5}>\n")
+}
+
 const uuid = "123e4567-e89b-12d3-a456-426614174000"
 const ulid = "01ARZ3NDEKTSV4RRFFQ69G5FAV"
 
