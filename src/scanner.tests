@@ -186,3 +186,16 @@ test "an identifier is found as what it is, wherever it stands in a path" (steps
 
   expect marked(path) == expected
 }
+
+test "a column of identifiers is found the same, whatever base64 is above it" (ids: List<Id>) {
+  above = each("{token}\n", "{token}\n{token}\n", "{token}{token}\n", "CustomerOrderUUID\n")
+  prefix = each("", "user_", "/files/")
+  column = ids.map(id => "{prefix}{id.text()}\n").join("")
+  expect marked(above + column) == marked(above) + marked(column)
+}
+
+test "a picture's flat colors don't end its base64, even if they're spelled like hex" {
+  flat = each("AAAA", "3d3d", "qz7m").repeat(19)
+  text = [token, flat, flat, token].join("\n")
+  expect marked(text) == "base64<{text}>"
+}
