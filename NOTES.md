@@ -28,6 +28,7 @@
 - A line break may be LF or CR LF, plain or escaped once or twice with backslashes, with up to 32
   spaces of indentation. A stretch ends where the kind of break changes, or at another escape such
   as `\/`.
+- Base64 stops before a line that ends in a hash or an identifier.
 - Padding, a UUID's dashes and the line breaks inside a stretch count as waste.
 - A block that packing wouldn't shrink is stored as it is, and the report counts no stretch in it.
 - A file whose size or time changes while it's being read is refused, with exit code 2. That goes

@@ -36,6 +36,9 @@ const head_overlap = 36
 // Shorter runs of decimal digits are taken for numbers.
 const min_hex_without_letters = 32
 
+// Base64 hardly ever has this many hex digits in a row.
+const object_id_size = 24
+
 // Some encoders add a whole group of padding. Any more is left as text.
 const max_padding = 4
 
@@ -173,8 +176,9 @@ fn ulid_in_run(text: [u8], run_start: Size) -> Found? {
 }
 
 fn looks_like_ulid(word: [u8]) -> Bool {
-  word.size == identifier.ulid_size
-    and word[0] is '0'..='7'
+  require word.size == identifier.ulid_size
+
+  word[0] is '0'..='7'
     and has_only(word, ulid_digits)
     and not has_only(word, hex_digits)
     and word.any(c => c is 'a'..='z') != word.any(c => c is 'A'..='Z')
@@ -261,6 +265,7 @@ inline fn stretch_at(text: [u8], start: Size, alphabet: Alphabet, digits: AsciiS
     line_end = text.skip(end + line_break.size, digits)
     next_width = line_end - end - line_break.size
     if not is_next_line(width, next_width, line_break, text.get(line_end)) { break }
+    if alphabet is not :hex and ends_in_identifier(text[line_end - next_width..line_end]) { break }
     add_line(edit layout.lines, width)
     layout.digits += next_width
     (end, width) = (line_end, next_width)
@@ -293,6 +298,18 @@ fn is_next_line(last_width: Size, width: Size, line_break: [u8], follower: u8?) 
     some('\t' | ',') => line_break.starts_with(`\`)
     else => false
   }
+}
+
+// Hashes and identifiers are valid base64 too, so a column of them could pass for its lines.
+fn ends_in_identifier(line: [u8]) -> Bool {
+  if line.size < min_run { return false }
+  tail = line.last_items(object_id_size)
+  is_candidate = has_only(tail, hex_digits)
+    or uuid_in_run(line.last_items(identifier.uuid_size), 0) is not none
+    or ulid_in_run(line.last_items(identifier.ulid_size + 1), 0) is not none  // with its separator
+
+  // A flat color in a picture repeats one group of four digits, which may be any at all.
+  is_candidate and not is_mostly_zeros(tail) and not tail.starts_with(tail[4..])
 }
 
 fn add_line(edit lines: List<LineRun>, width: Size) {

@@ -194,8 +194,8 @@ test "a column of identifiers is found the same, whatever base64 is above it" (i
   expect marked(above + column) == marked(above) + marked(column)
 }
 
-test "a picture's flat colors don't end its base64, even if they're spelled like hex" {
-  flat = each("AAAA", "3d3d", "qz7m").repeat(19)
-  text = [token, flat, flat, token].join("\n")
+test "base64 goes on through flat colors, and digits that would be a ULID by themselves" {
+  line = each("AAAA".repeat(19), "3d3d".repeat(19), "qz7m".repeat(19), token + ulid)
+  text = [token, line, line, token].join("\n")
   expect marked(text) == "base64<{text}>"
 }
