@@ -36,6 +36,7 @@ pub fn pack<E>(
 
   // No dump can crash this, short of a total in the report that passes 2^63.
   claim never panics except ["deep recursion", Report.add, report.Tally.add]
+  claim if succeeds { pack_all returned result }
 
   var received: ProofOnly<Received> = proof_only(Received {})
   var sent: ProofOnly<Sent> = proof_only(Sent {})
@@ -221,6 +222,7 @@ fn send<E>(write: fn([u8]) fails E, bytes: [u8], edit sent: ProofOnly<Sent>) fai
 pub fn restore<E>(fill: fn(edit List<u8>, Size) fails E, write: fn([u8]) fails E) fails E | Damage {
   // No archive can crash this. The only recursion is into layers, which is proved to stop at four.
   claim never panics except ["deep recursion"]
+  claim if succeeds { restore_all returned _ }
 
   var received: ProofOnly<Received> = proof_only(Received {})
   var sent: ProofOnly<Sent> = proof_only(Sent {})

@@ -33,6 +33,9 @@ const exit_damaged = 1
 const exit_trouble = 2
 
 fn main() -> u8 {
+  // No failure is passed off as a success.
+  claim if result == 0 { io.save_or_print never failed }
+
   command = cli.read<Command>("unwrap") catch e { return cli.report(e) }
   run(command) catch failure {
     return match failure {
@@ -48,18 +51,27 @@ fn main() -> u8 {
 fn run(command: Command) {
   // A file only changes by being replaced whole, and only after the input is known to be another.
   claim never uses files except [files.read, io.save_or_print]
-  claim before io.save_or_print(output, _) { open_input(output: output) returned _ }
+  claim before io.save_or_print(output, _) { open_input(command.input(), output) returned _ }
 
   match command {
     :pack(options) => {
-      counts = pack(options.dump?.path(), options.output?.path())
+      counts = pack(command.input(), options.output?.path())
       if not options.quiet { io.print_error(counts.text().trim_end()) }
     }
-    :restore(options) => restore(options.archive?.path(), options.output?.path())
+    :restore(options) => restore(command.input(), options.output?.path())
+  }
+}
+
+fn Command.input(self) -> Path? {
+  match self {
+    :pack(options) => options.dump?.path()
+    :restore(options) => options.archive?.path()
   }
 }
 
 fn pack(from: Path?, to: Path?) -> Report {
+  claim if succeeds { archive.pack never failed }
+
   var input = open_input(from, to), counts = Report {}
   io.save_or_print(to, write => {
     counts = archive.pack((edit buffer, size) => input.fill(edit buffer, size), write)
@@ -69,6 +81,8 @@ fn pack(from: Path?, to: Path?) -> Report {
 }
 
 fn restore(from: Path?, to: Path?) {
+  claim if succeeds { archive.restore never failed }
+
   var input = open_input(from, to)
   io.save_or_print(to, write => {
     archive.restore((edit buffer, size) => input.fill(edit buffer, size), write)
@@ -105,13 +119,35 @@ fn would_overwrite(input: Path?, output: Path?) -> Bool {
 fn Input.fill(edit self, edit buffer: List<u8>, size: Size) {
   claim (old buffer).is_prefix_of(buffer) and buffer.size <= max(size, old buffer.size)
 
+  // Coming up short is taken for the end of the input, so it mustn't happen at any other time.
+  claim if succeeds and buffer.size < size {
+    last io.Reader.fill returned 0 and Input.check_unchanged returned _
+  }
+
+  // What's appended is the input's next bytes, with none skipped or repeated.
+  spec start = (old @reader).position()
+  claim @reader.position() == start + buffer.size - old buffer.size
+  claim every contents: List<u8> {
+    if io.holds(@reader.name, contents) { is_at(buffer[old buffer.size..], contents, start) }
+  }
+
   buffer.reserve_exact(size - buffer.size)
   while buffer.size < size {
+    invariant (old buffer).is_prefix_of(buffer) and @reader.name == old @reader.name
+    invariant @reader.position() == start + buffer.size - old buffer.size
+    invariant every contents: List<u8> {
+      if io.holds(@reader.name, contents) { is_at(buffer[old buffer.size..], contents, start) }
+    }
+
     if @reader.fill(1) == 0 { return @check_unchanged() }
     count = min(@reader.buffered().size, size - buffer.size)
     buffer.extend(@reader.buffered()[..count])
     @reader.skip(count)
   }
+}
+
+spec fn is_at(part: [u8], whole: [u8], start: Int) -> Bool {
+  part.is_empty() or (0 <= start <= whole.size and part.is_prefix_of(whole[start..]))
 }
 
 fn Input.check_unchanged(self) {

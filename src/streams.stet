@@ -95,7 +95,7 @@ fn Streams.add_layer(
     }
   }
 
-  claim before Streams.add_layer(depth: inner) { depth < inner <= max_layers }
+  claim before Streams.add_layer(depth: inner) { depth < inner <= 4 }
   claim @size() <= (old self).size() + text.size + 1
   claim @kept_size() + counts.exact_waste()
     == (old self).kept_size() + (old counts).exact_waste() + text.size
@@ -237,7 +237,7 @@ pub fn Streams.join(self, size: Count) -> List<u8> fails Damage | cursor.Error {
 
 fn Readers.read_layer(edit self, size: Count, home: Home, depth: Depth) -> List<u8>
     fails Damage | cursor.Error {
-  claim before Readers.read_layer(depth: inner) { depth < inner <= max_layers }
+  claim before Readers.read_layer(depth: inner) { depth < inner <= 4 }
   claim if succeeds { result.size == size }
   claim if succeeds { @descriptions.rest.size < old @descriptions.rest.size }
   claim every entries: List<Entry> {
