@@ -251,6 +251,11 @@ fn restore_all<E>(
     }
   }
 
+  // Even if it fails, all that it has written is the archive's first blocks, with good checksums.
+  claim sent.bytes.is_empty() or any start: Archive {
+    start.is_sound() and start.bytes().is_prefix_of(received.bytes) and start.dump() == sent.bytes
+  }
+
   read_start(fill, edit received)
   var checksum = u64(0), has_ended = false, done: ProofOnly<Archive> = proof_only(Archive {})
   while not has_ended {
@@ -335,11 +340,11 @@ fn write_batch<E>(
     and not done.has_ended()
     and checksum == done.checksum()
     and sent.bytes == done.dump()
+  claim done.is_sound() and sent.bytes == done.dump()
+  claim done.bytes().is_prefix_of((old done).bytes() + stored_bytes(batch))
   claim if succeeds {
-    done.is_sound()
-      and done.has_ended() == (batch[batch.size - 1].size == 0)
+    done.has_ended() == (batch[batch.size - 1].size == 0)
       and checksum == done.checksum()
-      and sent.bytes == done.dump()
       and done.bytes() == (old done).bytes() + stored_bytes(batch)
   }
 
