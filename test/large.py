@@ -62,6 +62,9 @@ for unit in [
     b"3",
     b"AAAAB",
     b"+-",
+    b"AAAB",
+    b"1700000000000000/",
+    b"ZzZzZzZzZzZzZzZzZzZz\n0123456789abcdef\n",
     b"Zz+Zz-",
     b"aBcDeF01",
     b"0123456789abcdef ",

@@ -1,8 +1,11 @@
 #!/usr/bin/env python3
 """Checks the built program's peak memory, on dumps far larger than it and on crafted archives."""
+import base64
+import filecmp
 import hashlib
 import os
 import random
+import re
 import struct
 import subprocess
 import threading
@@ -60,6 +63,19 @@ def through_files():
     os.remove("dump")
 
 
+def uneven_lines():
+    """Each change of width takes room in a description, and four layers hold theirs at once."""
+    text = b"Zz" * 8 + b"\nZ\n"
+    for _ in range(3):
+        text = re.sub(rb"(.{16})(.)", rb"\1\n\2\n", base64.b64encode(text * 51))
+    with open("dump", "wb") as dump:
+        for _ in range(8 * BLOCK // len(text)):
+            dump.write(text)
+    expect_end(start("pack", "-q", "dump", "-o", "archive"), 0, CRAFTED_LIMIT)
+    expect_end(start("restore", "archive", "-o", "back"), 0, CRAFTED_LIMIT)
+    assert filecmp.cmp("dump", "back", shallow=False)
+
+
 def varint(n):
     return bytes([n]) if n < 128 else bytes([128 + n % 128]) + varint(n // 128)
 
@@ -99,3 +115,4 @@ def crafted():
 through_files()
 crafted()
 through_pipes()
+uneven_lines()
