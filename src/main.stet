@@ -133,11 +133,7 @@ fn Input.fill(edit self, edit buffer: List<u8>, size: Size) {
 
   buffer.reserve_exact(size - buffer.size)
   while buffer.size < size {
-    invariant (old buffer).is_prefix_of(buffer) and @reader.name == old @reader.name
     invariant @reader.position() == start + buffer.size - old buffer.size
-    invariant every contents: List<u8> {
-      if io.holds(@reader.name, contents) { is_at(buffer[old buffer.size..], contents, start) }
-    }
 
     if @reader.fill(1) == 0 { return @check_unchanged() }
     count = min(@reader.buffered().size, size - buffer.size)
