@@ -6,6 +6,14 @@
 - **Should an entropy coder follow the repeat matcher?** The spec names only the matcher, so there
   is none. A dump that is mostly prose packs worse than it does with gzip.
 - **How deep is the "fixed depth"?** Taken to be four layers.
+- **Should base64 be followed through escapes, such as PHP's `\/`?** The spec names only case, padding
+  and line wrapping, so a stretch ends there. Such a picture takes 7% more room, and neither its
+  inner layers nor its copies in other spellings are found.
+- **Does "saves space" mean before or after the repeat matcher?** Taken to be before. Repetitive text
+  that passes for base64 has packed up to 20% larger than if it were left alone. The alternative is to
+  pack each block both ways, which is slower.
+- **Should a new archive get its dump's permissions?** It gets those of any new file, so the archive
+  of a private dump may be readable by others. gzip copies them. A replaced file keeps its own.
 
 ## Rules that must always hold
 1. I get my dump back byte for byte, whatever is in it, odd padding and uneven lines included.
@@ -29,6 +37,9 @@
   spaces of indentation. A stretch ends where the kind of break changes, or at another escape such
   as `\/`.
 - Base64 stops before a line that ends in a hash or an identifier.
+- A value that's picked up in the middle of a group of digits still shrinks, but its inner layers
+  and its copies are missed. That can follow a first line of under 16 digits, two such lines in a
+  row, or a prefix such as `photo_` on base64. So can a block's end, inside an inner layer.
 - Padding, a UUID's dashes and the line breaks inside a stretch count as waste.
 - A block that packing wouldn't shrink is stored as it is, and the report counts no stretch in it.
 - A file whose size or time changes while it's being read is refused, with exit code 2. That goes

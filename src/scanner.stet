@@ -91,7 +91,7 @@ pub fn cut_point(text: [u8]) -> Size {
   if before_escape > text.size / 2 { return before_escape }
 
   // The last run is too long to leave for the next block. Cutting a multiple of 4^4 digits from
-  // its start keeps the groups whole in four layers of hex or base64.
+  // its start keeps the groups whole in four layers, if each starts where the one around it does.
   found = next(text, run_start) else return text.size
   cut = text.size - (text.size - found.start).floor_mod(256)
   if cut > text.size / 2 { cut } else { text.size }
