@@ -1,17 +1,6 @@
 # Notes
 
 ## Open questions
-- **What is a "long identifier"?** Taken to mean a UUID or a ULID. Hashes, object ids and tokens
-  are hex or base64 already, and are counted as those.
-- **Should an entropy coder follow the repeat matcher?** The spec names only the matcher, so there
-  is none. A dump that is mostly prose packs worse than it does with gzip.
-- **How deep is the "fixed depth"?** Taken to be four layers.
-- **Should base64 be followed through escapes, such as PHP's `\/`?** The spec names only case, padding
-  and line wrapping, so a stretch ends there. Such a picture takes 7% more room, and neither its
-  inner layers nor its copies in other spellings are found.
-- **Does "saves space" mean before or after the repeat matcher?** Taken to be before. Repetitive text
-  that passes for base64 has packed up to 20% larger than if it were left alone. The alternative is to
-  pack each block both ways, which is slower.
 - **Should a new archive get its dump's permissions?** It gets those of any new file, so the archive
   of a private dump may be readable by others. gzip copies them. A replaced file keeps its own.
 
@@ -26,8 +15,13 @@
 7. The report adds up: what it calls wasted is what unwrapping really removed.
 
 ## Other rules that a user would notice
+- Long identifiers are UUIDs and ULIDs. Hashes, object ids and tokens are counted as hex or base64.
+- Since saving space is judged before the repeat matcher, repetitive text that passes for base64 can
+  pack larger than if it were left alone.
 - A stretch needs at least 16 digits on its first line, or 32 if they're all decimal.
-- Base64 is told from a long name by its share of capitals, so a few short tokens stay as text.
+- Base64 is told from a long name by its share of capitals, so a few short tokens stay as text. A
+  token that ends in `==` is base64, however few capitals it has. But if it has few, and over 256
+  digits, only its end is unwrapped. A hash or an identifier inside it is found first.
 - Digits that start with mostly capital As are taken for base64's zeros, unless `0x`, `\x`, `X'` or
   `x'` marks them as hex.
 - A ULID has to be in one case, and stand alone or between any of `/ - _`. One that has only hex
@@ -36,6 +30,8 @@
 - A line break may be LF or CR LF, plain or escaped once or twice with backslashes, with up to 32
   spaces of indentation. A stretch ends where the kind of break changes, or at another escape such
   as `\/`.
+- A value's last line belongs to it if a line's end, a backslash, padding, a quote, `<` or nothing
+  follows. So it does before a tab or a comma, but only if the value's line breaks are escaped.
 - Base64 stops before a line that ends in a hash or an identifier.
 - A value that's picked up in the middle of a group of digits still shrinks, but its inner layers
   and its copies are missed. That can follow a first line of under 16 digits, two such lines in a
