@@ -1,7 +1,8 @@
 // These tests run the real main on a simulated machine.
+import file_details
 import server/scenarios {
-  CommandResult, check_all_or_nothing, check_concurrent, read_file, read_file_bytes, run_command,
-  write_file,
+  CommandResult, check_all_or_nothing, check_concurrent, main_host, read_file, read_file_bytes,
+  run_command, write_file,
 }
 import sim
 
@@ -94,6 +95,29 @@ test "whenever a dump is written again, a saved archive has all of one version" 
     } else {
       expect packed.exit_code == 2 and read_file("kept") == "last night's"
     }
+  })
+}
+
+fn set_umask(umask: Int) {
+  main_host().edit_disk(disk => { disk.default_umask = umask })
+}
+
+fn mode_of(path: Path) -> Int? { file_details.metadata(path, follow: true)?.mode }
+
+test "the archive of a private dump is private, and so is the dump from it" with scenarios {
+  users = "COPY users (id, email, password_hash) FROM stdin;\n"
+    + "1\tann@example.com\t9e107d9d372bb6826bd81d3542a419d6\n\\.\n"
+  umask = each(0o022, 0o000)
+  with_tool(() => {
+    set_umask(umask)
+    write_file("dump.sql", users)
+    file_details.chmod("dump.sql", 0o600)
+    expect run_command("pack -q dump.sql -o dump.unw") == CommandResult {}
+    expect run_command("restore dump.unw -o back.sql") == CommandResult {}
+    expect run_command("pack -q -o piped.unw", input: users) == CommandResult {}
+    expect run_command("restore piped.unw") == CommandResult { stdout: users }
+    expect read_file("back.sql") == users
+    for name in ["dump.unw", "back.sql", "piped.unw"] { expect mode_of("./{name}") == 0o600 }
   })
 }
 
