@@ -1,8 +1,7 @@
 # Notes
 
 ## Open questions
-- **Should a new archive get its dump's permissions?** It gets those of any new file, so the archive
-  of a private dump may be readable by others. gzip copies them. A replaced file keeps its own.
+None.
 
 ## Rules that must always hold
 1. I get my dump back byte for byte, whatever is in it, odd padding and uneven lines included.
@@ -13,6 +12,7 @@
 5. Memory stays bounded, however large my dump is and whatever an archive says of itself.
 6. A damaged archive is refused, and a run that fails never costs me a file that I had.
 7. The report adds up: what it calls wasted is what unwrapping really removed.
+8. No other user can read a new file that the program makes for me, at any moment.
 
 ## Other rules that a user would notice
 - Long identifiers are UUIDs and ULIDs. Hashes, object ids and tokens are counted as hex or base64.

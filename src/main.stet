@@ -1,6 +1,7 @@
 // The command line. This is the only module that touches files and streams.
 import cli
 import io
+import system
 import ./archive
 import ./damage { Damage }
 import ./report { Report }
@@ -35,6 +36,9 @@ const exit_trouble = 2
 fn main() -> u8 {
   // No failure is passed off as a success.
   claim if result == 0 { io.save_or_print never failed }
+
+  // A dump may hold secrets, and one from a pipe has no mode to go by.
+  system.private_file_modes()
 
   command = cli.read<Command>("unwrap") catch e { return cli.report(e) }
   run(command) catch failure {
