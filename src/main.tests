@@ -121,6 +121,36 @@ test "the archive of a private dump is private, and so is the dump from it" with
   })
 }
 
+// A hidden file counts too.
+fn modes_of_new_files(old_names: [Text]) -> List<Int> {
+  io.list_names(".").filter(name => not old_names.has(name)).filter_map(name => mode_of("./{name}"))
+}
+
+test "whenever a run is killed, all that it has made is private" with scenarios {
+  command = "{each("pack dump", "restore archive")} -o {each("new", "link")}"
+  operation = each(1..=40)
+  with_tool(() => {
+    _ = saved_archive()
+    file_details.make_symlink("new", "link")
+    set_umask(0o000)
+    old_names = io.list_names(".")
+    (_, killed) = sim.pause_at_file_operation(
+      operation,
+      1m,
+      () => run_command(command),
+      caller => sim.kill(caller),
+    )
+
+    // The last kill comes too late, so no operation was left out.
+    if operation == 40 { expect killed is none }
+    expect modes_of_new_files(old_names).all(mode => mode == 0o600)
+
+    // The next run leaves only its output.
+    expect run_command(command).exit_code == 0
+    expect modes_of_new_files(old_names) == [0o600]
+  })
+}
+
 test "the report, worked by hand" with scenarios {
   // The last field is the base64 of 32 hex digits.
   row = [

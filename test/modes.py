@@ -1,0 +1,90 @@
+#!/usr/bin/env python3
+"""Checks who can read what the built program writes, under real umasks."""
+import itertools
+import os
+import pathlib
+import random
+import stat
+import subprocess
+import tempfile
+import time
+
+PROGRAM = os.environ["PROGRAM"]
+UMASKS = [0o000, 0o022, 0o077, 0o277]
+
+
+def mode_of(path):
+    return stat.S_IMODE(path.stat().st_mode)
+
+
+def make_file(path, contents, mode):
+    path.write_bytes(contents)
+    path.chmod(mode)
+
+
+def new_folder():
+    return pathlib.Path(tempfile.mkdtemp(dir="."))
+
+
+def shell(line, folder, umask):
+    result = subprocess.run(line, shell=True, cwd=folder, umask=umask, capture_output=True)
+    assert result.returncode == 0, result
+
+
+def inputs_for(dump):
+    packed = subprocess.run([PROGRAM, "pack"], input=dump, capture_output=True, check=True)
+    return [("pack", dump), ("restore", packed.stdout)]
+
+
+def makes_a_private_file(command, contents, umask):
+    lines = [f'"$PROGRAM" {command} {source}' for source in ["input", "< input"]]
+    lines.append(f'cat input | "$PROGRAM" {command}')
+    for line, name, input_mode in itertools.product(lines, ["new", "link"], [0o400, 0o600, 0o777]):
+        folder = new_folder()
+        make_file(folder / "input", contents, input_mode)
+        (folder / "link").symlink_to("new")
+        shell(f"{line} -o {name}", folder, umask)
+
+        case = (line, name, oct(input_mode), oct(umask))
+        assert mode_of(folder / "new") == 0o600 & ~umask, case
+        assert mode_of(folder / "input") == input_mode and (folder / "link").is_symlink(), case
+
+
+def keeps_an_old_mode(command, contents, umask):
+    targets = ["-o old", "-o link", "> old", "-o - > old", "-o /dev/stdout > old"]
+    for target, mode in itertools.product(targets, [0o600, 0o640, 0o666]):
+        folder = new_folder()
+        make_file(folder / "input", contents, 0o600)
+        make_file(folder / "old", b"", mode)
+        (folder / "link").symlink_to("old")
+        shell(f'"$PROGRAM" {command} input {target}', folder, umask)
+
+        case = (command, target, oct(mode), oct(umask))
+        assert mode_of(folder / "old") == mode and (folder / "old").read_bytes(), case
+
+
+def leaves_a_private_file_if_killed(command, contents, umask):
+    folder = new_folder()
+    arguments = [PROGRAM, command, "-o", "new"]
+    with subprocess.Popen(arguments, cwd=folder, umask=umask, stdin=subprocess.PIPE) as run:
+        # It writes its first blocks, and then waits for the input to end.
+        run.stdin.write(contents)
+        run.stdin.flush()
+        deadline = time.monotonic() + 120
+        while not any(path.stat().st_size for path in folder.iterdir()):
+            assert time.monotonic() < deadline, f"{command} wrote nothing"
+            time.sleep(0.01)
+        run.kill()
+
+    [left] = folder.iterdir()
+    assert left.name.startswith(".") and mode_of(left) == 0o600 & ~umask, (command, oct(umask))
+    left.unlink()
+
+
+for (command, contents), umask in itertools.product(inputs_for(b"row\n"), UMASKS):
+    makes_a_private_file(command, contents, umask)
+    keeps_an_old_mode(command, contents, umask)
+
+several_blocks = random.Random(1).randbytes(40_000_000)
+for (command, contents), umask in itertools.product(inputs_for(several_blocks), UMASKS):
+    leaves_a_private_file_if_killed(command, contents, umask)
