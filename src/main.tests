@@ -192,3 +192,38 @@ test "an empty dump has a report with no percentages, and comes back" with scena
     expect run_command("restore archive") == CommandResult {}
   })
 }
+
+// Packs and restores the input, and checks the report's row for base64.
+fn check_base64_row(input: Str, stretches: Int, as_text: Int) {
+  with_tool(() => {
+    packed = run_command("pack -o archive", input: input)
+    expect packed.exit_code == 0 and packed.stdout == ""
+    expect packed.stderr.lines()[2].words().list()[..4].join(" ")
+      == "base64 {stretches} 0 {as_text.with_commas()}"
+    expect run_command("restore archive") == CommandResult { stdout: input }
+  })
+}
+
+test "a key that's indented by 32 spaces is reported as one stretch" with scenarios {
+  lines = [
+    "M2UJOuVP016n91j2bDYYYNE4VyCmF3Ax2uFutLAQNQuhs84V0iQII9RKWD8QAK/P",
+    "XOPG/7PVoIFIFZs1KfKUZmx9UaRxVMEHSsqJdelhxny0fAB0qF32Y4Ivt36tULiS",
+    "QAo2MTgGuOXBCp3UkEgWZ9TF7RbQei98FGrzO6hqT8JwJh4FIld/s0LfSkS6XyqF",
+    "r6hcaMQ7bXmAr+3meapB6TEWC2FLQ9u5T3gdHerjt6lWqiNCk/PfGI2n2f0ajHHQ",
+    "cJQmENMX6WLBU8Oeozlc1AWEkGBDH5QbowQtqeyk3A5X6aNWZ+UCPAYT+bDEsQcW",
+    "HnBhf06yROepI1SmDLxNhGmCwOYGATo1PJTflAHT8s6OJ2MkMsZRmwbIehBu0SqK",
+    "Sm0w8oVLlwn/RBl9q3Wqs3xqoDES8vAl/fUv8mtxPdz21jaUxKnNdFrom7qBCJmV",
+    "4pKG4Ul+9HHykSBJH4esjjZ6UFuc3+PaPp/J4I8yFm0ZxY0iKVWGKFbbqMNqk++Z",
+    "92T9GIiRJIgeuK+wFFJUUF3Nv7PqWWZbsC4z8/wN16S7J+/XYDKgfgNV7YA1h72f",
+    "2hGZMmfyDE+Y4HAmb7cRW/I0WoepdMtIv6aBgoDVNKikokgSGRbhzoV3OecxIlLb",
+    "fxjmgYifvungDYizMeuAiwr5TjiJph1Y1FRvPs1obOhd8AwDyG6zS0wB3ldPPkQ4",
+    "+cZPRGeFnQh/EGRs0so4QdE5fmDR3mBMI7+V1ajSlLR9OjfkEz67ar4/3SwKCU6o",
+    "3I1xZX9cwx1m4YoqZzG77i2axamhziPaDXqP+Unojwa7tKkz5WAb+VewN8QdByIp",
+    "v7vPTBbW0R3kOmIDEQviy2gLqcOMWWVhhT+BV+0XHtYWaY8rGTqykb71g29Yxbbn",
+    "APRRO1QFmCO/YPxoayBikKaNMHKxTjtoN4f/at8FhBT+gaiWkenpEXcl60kSF4O3",
+    "+z1ZGOVktggtVNMVAVHIqSAeRRsV26fD5p5chTUW/IZ8szNcTgZWJ1Fqxc5f+Lvv",
+  ]
+
+  key = lines.map(line => "{" ".repeat(32)}{line}\n").join("")
+  check_base64_row("key: |\n{key}", stretches: 1, as_text: 1519)
+}

@@ -104,6 +104,21 @@ test "a stretch goes on over any kind of line break" {
   expect marked("{md5}{line_break}{md5}") == "hex<{md5}{line_break}{md5}>"
 }
 
+const plain_breaks: List<Text> = ["\n", "\r\n"]
+const escaped_breaks: List<Text> = [`\n`, `\r\n`, `\\n`, `\\r\\n`]
+
+test "a stretch goes on over 32 spaces of indentation, and no more" {
+  (kind, line) = each(("base64", token), ("hex", md5))
+  spaces = each(0..=34)
+  line_break = "{each(plain_breaks + escaped_breaks)}{" ".repeat(spaces)}"
+  text = [line, line, line].join(line_break)
+  if spaces <= 32 {
+    expect marked(text) == "{kind}<{text}>"
+  } else {
+    expect marked(text) == text.replace(line, "{kind}<{line}>")
+  }
+}
+
 test "uneven lines are noted as runs" {
   found = next([token, token, token[..3], token[..21], "Zg"].join("\n"), 0) else panic("no stretch")
   expect found.layout.lines.map(run => (run.width, run.count)) == [(32, 2), (3, 1), (21, 1)]
