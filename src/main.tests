@@ -227,3 +227,32 @@ test "a key that's indented by 32 spaces is reported as one stretch" with scenar
   key = lines.map(line => "{" ".repeat(32)}{line}\n").join("")
   check_base64_row("key: |\n{key}", stretches: 1, as_text: 1519)
 }
+
+test "wrapped values before a tab, a comma and a tag are reported whole" with scenarios {
+  in_tsv = [
+    "NqdCgcw//XxaHEu1wUIGJkX45foQy7ya1g4fENrbjjCsUlYEQiGh6T6l8CNPMD5XbLfmYuBFgKhq",
+    "G9ySqmbpHvqGZr6xMqZMWED4WVasT1OewQf3JRG1XRuwwADrMVal3gXv1Wy/v38z7sc1Bs6HDz++",
+    "C+CExASe5qV6CHEQBuIB6RT3zXVw3gqXZsKMbfrONMeO/d8aAtG/ZXuUB2gGLBkshC2K3mdW/VFJ",
+    "+A0ZWG50tQdxdan2Hp+9VhXDT1EzUZz7moD2VjnMBkl/D322z+DUInnHO0vKtZaOJ8T3jmHM1Twf",
+    "jgfEG4klq5TL65C4XXDjc2fB3aU8Jl8gGBUnuOr/gXADIrWDmvS7uStMJhcpUCq3CPWz7W/+pniQ",
+  ].join(`\n`)
+
+  in_csv = [
+    "0/3MZB2dA9G76V1cyeqQdPKnuzkQgAkNZ8+PMhV3hgy2kDtyiWmEHEDisRupORI2TdeiuZ2RLQFz",
+    "iFS12PfDmV13jJwC7RPoRUHKBdv/u6fPiDVdO7VK1IgVs24NFiOH0tjkF94QifpKy8D3S0m8v6YL",
+    "ccFU26aZ1UCpgC3Gu9FuEoa0REOokQmGXzNbNmSAQza8OqPM+FK885aGHRlVYmSTc77TOxGFi5mz",
+    "pSiNODKZH7YBX3ogSpGh+JzYSeZLpnmq6HamchSqQEi+/QUvUszhde1g9THoj7hS+6dJI2fyUEI5",
+    "RxThobgj4ktnEWIU2mEejMI/Y2vbyg/6gaiFvuVph14FIInOcBkB8cDDor02ObnZ98whUjSLKoRN",
+  ].join(`\n`)
+
+  in_xml = [
+    "klkHoPIbzdQdXgH1ZcBbWwubhMjrfzDlo1G7S+MOwaaD4oDYqPv6GzEWHDKI0zZ8/n+2Xn6w62BT",
+    "u2X1Zo7AlbGf2NgJAS3rQqbeTxw+izR15l1KYUWjZWLC75xBWStifRq31zJmQesm1zCvF2MOhvzn",
+    "oO+7Wc2wRl1guo7GFFto9CfS3Y8Praoo3Zo4QsuVsQi4XHnIT6zsvHBthSslMjTbbH1e0ZvS6TNo",
+    "h3C134Hjz5PWPZr8FDYS00SGrtcpoJCREfHGjH/KVq6746zM3XWdWEUrpR79K8dzawM5sscNf/Yd",
+    "jsfinyQwT9RwsjDTECwhRsN+mvwVVKlK1korRmKl4c1pNkjTLqUVgT1dw0RsCv9GqgXK/h4FbuOh",
+  ].join("\r\n")
+
+  rows = "1\t{in_tsv}\tpng\n2,{in_csv},png\n<data>{in_xml}</data>\n"
+  check_base64_row(rows, stretches: 3, as_text: 1164)
+}

@@ -131,6 +131,20 @@ test "the next row isn't taken for the next line" {
   expect marked("{md5}\n{md5}\t") == "hex<{md5}>\nhex<{md5}>\t"
 }
 
+test "a value's last line belongs to it only before what can end a value" {
+  (kind, line) = each(("base64", token), ("hex", md5))
+  line_break = each(plain_breaks + escaped_breaks)
+  rest = "{line_break}{each("", "  ")}{line[..8]}"
+  endings = "\n\r\\\"'<" + if escaped_breaks.has(line_break) { "\t," } else { "" }
+  for follower in u8(0)..128 {
+    // These could be more of the value.
+    if follower.is_letter() or follower.is_digit() or "+/-_=".has(follower) { continue }
+
+    found = if endings.has(follower) { "{kind}<{line}{rest}>" } else { "{kind}<{line}>{rest}" }
+    expect marked("{line}{rest}{Char(follower)}png") == "{found}{Char(follower)}png"
+  }
+}
+
 test "a long name above a value isn't taken for its first line" {
   expect marked("customer_reference_id\n{md5}\n") == "customer_reference_id\nhex<{md5}>\n"
 }
