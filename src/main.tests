@@ -256,3 +256,16 @@ test "wrapped values before a tab, a comma and a tag are reported whole" with sc
   rows = "1\t{in_tsv}\tpng\n2,{in_csv},png\n<data>{in_xml}</data>\n"
   check_base64_row(rows, stretches: 3, as_text: 1164)
 }
+
+test "tokens with no capitals are reported as base64 if they end in ==" with scenarios {
+  rows = """
+    1\tk3v9x2m7q1z8w4n6r5t0yw==\tok
+    2\tp8s2j6h4u9y1g7l3x5m0zg==\tok
+    3\tz1y2x3w4v5u6t7s8r9q0pw==\tok
+    4\tm5n4o3p2q1r0s9t8u7v6wg==\tok
+    5\th7i8j9k0l1m2n3o4p5q6rw==\tok
+
+    """
+
+  check_base64_row(rows, stretches: 5, as_text: 120)
+}

@@ -86,6 +86,18 @@ test "base64 is found with its alphabet and its padding" {
   expect marked("key\\n{token}======") == "key\\nbase64<{token}====>=="
 }
 
+test "a token with few capitals is base64 only if it ends in ==" {
+  digits = "k3v9x2m7q1z8w4n6r5t0yw".repeat(12)[..each(16, 22, 86, 256)]
+  capitals = each(0..=3)
+  word = digits[..capitals].upper_ascii() + digits[capitals..]
+  after = each("", "\tok", "\"")
+  expect marked("1\t{word}=={after}") == "1\tbase64<{word}==>{after}"
+
+  // One = may follow a name.
+  plain = "1\t{word}{each("", "=", " ==")}{after}"
+  expect marked(plain) == plain
+}
+
 test "zeros in base64 aren't taken for hex" {
   zeros = "A".repeat(each(20, 400))
   text = "{each("", token)}{zeros}{token}"
