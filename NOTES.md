@@ -1,7 +1,8 @@
 # Notes
 
 ## Open questions
-None.
+- **Is the temporary file for a replacement a "new file"?** Taken not to be. It has the mode of the
+  file that it's to replace, so only those who may read the finished file can read it.
 
 ## Rules that must always hold
 1. I get my dump back byte for byte, whatever is in it, odd padding and uneven lines included.
