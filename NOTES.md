@@ -1,19 +1,25 @@
 # Notes
 
 ## Open questions
-- **Is the temporary file for a replacement a "new file"?** Taken not to be. It has the mode of the
-  file that it's to replace, so only those who may read the finished file can read it.
+- **May hex or an identifier start inside a `%XX`?** Taken so, since the rule names only base64, and
+  `LIKE '%9e107d…'` should keep its hash whole. Nothing starts inside a listed escape or a `%0A`.
 
 ## Rules that must always hold
-1. I get my dump back byte for byte, whatever is in it, odd padding and uneven lines included.
+1. I get my dump back byte for byte, whatever is in it, odd padding and uneven lines included, and
+   with every escape spelled as it was.
 2. A stretch is converted only if encoding it again reproduces it exactly.
 3. A stretch is converted only if that saves space, with its description counted. So my archive is
    never larger than my dump, apart from a few bytes of headers.
 4. Unwrapping stops at a fixed depth, whatever the dump or the archive holds.
 5. Memory stays bounded, however large my dump is and whatever an archive says of itself.
 6. A damaged archive is refused, and a run that fails never costs me a file that I had.
-7. The report adds up: what it calls wasted is what unwrapping really removed.
+7. The report adds up: what it calls wasted is what unwrapping really removed, and "of which
+   escapes" is the part of that which escapes took.
 8. No other user can read a new file that the program makes for me, at any moment.
+9. Escaping a value, with one spelling for each character, never hides it. If converting it saves
+   space, it unwraps to the same bytes as the plain value.
+10. Old archives still restore. An older program refuses an archive that it can't read by its
+    version, and never as damaged.
 
 ## Other rules that a user would notice
 - Long identifiers are UUIDs and ULIDs. Hashes, object ids and tokens are counted as hex or base64.
@@ -28,16 +34,28 @@
 - A ULID has to be in one case, and stand alone or between any of `/ - _`. One that has only hex
   digits is reported as hex.
 - Base64 with none of `+ / - _` is reported as base64, and not as base64url.
-- A line break may be LF or CR LF, plain or escaped once or twice with backslashes, with up to 32
-  spaces of indentation. A stretch ends where the kind of break changes, or at another escape such
-  as `\/`.
+- In finding stretches, an escape counts as the one character that it stands for: in the 16 digits,
+  the share of capitals, `==`, line widths, what follows a last line, and the `/` that sets off a
+  hash or an identifier. A value may begin with one.
+- A stretch ends before a `+`, `/` or `=` that it has already spelled another way, and scanning
+  starts afresh there. A broken or unlisted escape ends it too.
+- Backslashes pair off from the left, so a JSON escape has two after an even number of them, and
+  one after an odd number.
+- Base64 never starts inside any `%XX` or `\uXXXX`, where each X is a hex digit. Scanning starts
+  afresh after it.
+- A line break may be LF or CR LF: plain, escaped once or twice with backslashes, or as `%0A` or
+  `%0D%0A` in either case. It may have up to 32 spaces of indentation. A stretch ends where the kind
+  of break changes.
 - A value's last line belongs to it if a line's end, a backslash, padding, a quote, `<` or nothing
-  follows. So it does before a tab or a comma, but only if the value's line breaks are escaped.
+  follows. So it does before a tab or a comma, but only if the value's line breaks are escaped, and
+  before `&` or `%`, but only if they're escaped with `%`.
 - Base64 stops before a line that ends in a hash or an identifier.
 - A value that's picked up in the middle of a group of digits still shrinks, but its inner layers
   and its copies are missed. That can follow a first line of under 16 digits, two such lines in a
   row, or a prefix such as `photo_` on base64. So can a block's end, inside an inner layer.
 - Padding, a UUID's dashes and the line breaks inside a stretch count as waste.
+- However many escapes a stretch has, they add at most four bytes to its description.
+- An escaped value that crosses a block's end keeps its groups whole wherever a plain one would.
 - A block that packing wouldn't shrink is stored as it is, and the report counts no stretch in it.
 - A file whose size or time changes while it's being read is refused, with exit code 2. That goes
   for `< dump` too, but not for a pipe, or for standard input that's already partly read.
