@@ -17,8 +17,12 @@ import ./report { Report }
 import ./scanner
 
 const magic = "UNWRAP"
-const version: u8 = 1
 const header_size = 16
+
+// Version 2 only adds escapes to descriptions, so one reader does for both. Every archive gets the
+// latest, since its start is written before the dump is known to have none.
+type Version = u8 where 1 <= it <= latest_version
+const latest_version: u8 = 2
 
 // How many blocks are worked on at once. This doesn't follow the number of cores, so that the
 // memory needed is the same on every machine.
@@ -68,7 +72,7 @@ fn pack_all<E>(
   }
 
   send(write, magic, edit sent)
-  send(write, [version], edit sent)
+  send(write, [latest_version], edit sent)
   var checksum = u64(0), counts = Report { archive_bytes: magic.size + 1 }
   var carried = List<u8>()
   spec var archive = Archive {}
@@ -256,8 +260,9 @@ fn restore_all<E>(
     start.is_sound() and start.bytes().is_prefix_of(received.bytes) and start.dump() == sent.bytes
   }
 
-  read_start(fill, edit received)
-  var checksum = u64(0), has_ended = false, done: ProofOnly<Archive> = proof_only(Archive {})
+  version = read_start(fill, edit received)
+  var checksum = u64(0), has_ended = false
+  var done: ProofOnly<Archive> = proof_only(Archive { version })
   while not has_ended {
     invariant done.is_sound() and has_ended == done.has_ended() and checksum == done.checksum()
 
@@ -275,16 +280,18 @@ fn restore_all<E>(
   if not read_up_to(fill, 1, edit received).is_empty() { fail Damage.trailing_bytes }
 }
 
-fn read_start<E>(fill: fn(edit List<u8>, Size) fails E, edit received: ProofOnly<Received>)
-    fails E | Damage {
+fn read_start<E>(
+  fill: fn(edit List<u8>, Size) fails E,
+  edit received: ProofOnly<Received>,
+) -> Version fails E | Damage {
   proved require received == Received {}
-  claim if succeeds { received.bytes == magic.bytes + [version] }
+  claim if succeeds { received.bytes == magic.bytes + [result] }
   claim every whole: Archive {
     if received.could_be(whole) { never fails Damage }
   }
 
   if read_up_to(fill, magic.size, edit received) != magic.bytes { fail Damage.not_an_archive }
-  if read_exactly(fill, 1, edit received) != [version] { fail Damage.unknown_version }
+  Version.of(read_exactly(fill, 1, edit received)[0]) else fail Damage.unknown_version
 }
 
 // Reads the next few blocks, stopping after the empty one. `done` has the blocks before them.

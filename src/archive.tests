@@ -45,7 +45,7 @@ test "the format, worked by hand" {
   // This is the published check value of CRC-64/XZ.
   checksum = u64(0x995d_c9bb_df19_39fa).le_bytes()
   expect packed("123456789", 100)
-    == concat(["UNWRAP", [1], [9, 0, 0, 0, 9, 0, 0, 0], checksum, "123456789", [0; 8], checksum])
+    == concat(["UNWRAP", [2], [9, 0, 0, 0, 9, 0, 0, 0], checksum, "123456789", [0; 8], checksum])
 }
 
 test "restoring undoes packing, and only headers are added" (dump: List<u8>, size: u8) {
@@ -96,9 +96,10 @@ test "blocks that are lost, repeated or out of order are noticed" {
 }
 
 test "a later version or an oversized block is refused before it's read" {
-  expect restored(concat(["UNWRAP", [2]])) fails :unknown_version
-  expect restored(concat(["UNWRAP", [1], [0xff; 16]])) fails :malformed
-  expect restored(concat(["UNWRAP", [1], header(5, 6, 0)])) fails :malformed
+  expect restored(concat(["UNWRAP", [u8(each(0, 3, 255))]])) fails :unknown_version
+  known = u8(each(1, 2))
+  expect restored(concat(["UNWRAP", [known], [0xff; 16]])) fails :malformed
+  expect restored(concat(["UNWRAP", [known], header(5, 6, 0)])) fails :malformed
 }
 
 test "wrapped fields come back from many blocks, and the report adds up" (

@@ -22,10 +22,10 @@ spec fn Frame.checksum(self) -> u64 {
 }
 
 // An archive, or the start of one.
-spec data Archive { frames: List<Frame> = [] }
+spec data Archive { version: Version = latest_version, frames: List<Frame> = [] }
 
 spec fn Archive.bytes(self) -> List<u8> {
-  magic.bytes + [version] + @frames.flat_map(frame => frame.header + frame.body)
+  magic.bytes + [@version] + @frames.flat_map(frame => frame.header + frame.body)
 }
 
 spec fn Archive.dump(self) -> List<u8> { @frames.flat_map(frame => frame.input) }
@@ -48,7 +48,9 @@ spec fn Archive.is_sound(self) -> Bool {
 
 spec fn Archive.is_whole(self) -> Bool { @is_sound() and @has_ended() }
 
-spec fn Archive.plus(self, frame: Frame) -> Archive { Archive { frames: @frames + [frame] } }
+spec fn Archive.plus(self, frame: Frame) -> Archive {
+  Archive { ..self, frames: @frames + [frame] }
+}
 
 proof fn one_more_frame(archive: Archive, frame: Frame) {
   require archive.is_sound(), not archive.has_ended(), frame.is_valid(archive.checksum())
@@ -121,7 +123,7 @@ spec fn Archive.goes_on(self, done: Archive, batch: [StoredBlock]) -> Bool {
 }
 
 spec fn Archive.first(self, count: Int) -> Archive {
-  if 0 <= count <= @frames.size { Archive { frames: @frames[..count] } } else { self }
+  if 0 <= count <= @frames.size { Archive { ..self, frames: @frames[..count] } } else { self }
 }
 
 // A frame is valid, and its bytes follow those of the frames before it.
