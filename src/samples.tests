@@ -19,6 +19,57 @@ pub table LineBreak | text: Str {
   indented          | "\n  "
 }
 
+pub const pluses: List<Text> = [
+  "+",
+  `\u002B`,
+  `\u002b`,
+  `\\u002B`,
+  `\\u002b`,
+  "%2B",
+  "%2b",
+  "&#43;",
+  "&#x2B;",
+  "&#x2b;",
+]
+
+pub const slashes: List<Text> = [
+  "/",
+  `\/`,
+  `\\/`,
+  `\u002F`,
+  `\u002f`,
+  `\\u002F`,
+  `\\u002f`,
+  "%2F",
+  "%2f",
+  "&#47;",
+  "&#x2F;",
+  "&#x2f;",
+]
+
+pub const equals_signs: List<Text> = [
+  "=",
+  `\u003D`,
+  `\u003d`,
+  `\\u003D`,
+  `\\u003d`,
+  "%3D",
+  "%3d",
+  "&#61;",
+  "&#x3D;",
+  "&#x3d;",
+]
+
+// Picks one spelling from each of those lists.
+pub data Escaping { plus: u8, slash: u8, equals: u8 }
+
+pub fn Escaping.of(self, plain: [u8]) -> List<u8> {
+  plain
+    .replace("+", pluses[@plus % pluses.size])
+    .replace("/", slashes[@slash % slashes.size])
+    .replace("=", equals_signs[@equals % equals_signs.size])
+}
+
 // A step in making a field of a dump.
 pub type Step =
   | hex

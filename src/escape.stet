@@ -1,0 +1,123 @@
+// The ways in which JSON, URLs and HTML write base64's +, / and =.
+
+pub table Symbol | character: u8 {
+  plus           | '+'
+  slash          | '/'
+  equals         | '='
+}
+
+// Archives store a spelling by its position here, so a new one has to go last.
+pub table Spelling  | plus: Str | slash: Str | equals: Str {
+  plain             | "+"       | "/"        | "="
+  short_json        | "+"       | `\/`       | "="
+  short_json_in_sql | "+"       | `\\/`      | "="
+  json              | `\u002B`  | `\u002F`   | `\u003D`
+  small_json        | `\u002b`  | `\u002f`   | `\u003d`
+  json_in_sql       | `\\u002B` | `\\u002F`  | `\\u003D`
+  small_json_in_sql | `\\u002b` | `\\u002f`  | `\\u003d`
+  url               | "%2B"     | "%2F"      | "%3D"
+  small_url         | "%2b"     | "%2f"      | "%3d"
+  decimal_html      | "&#43;"   | "&#47;"    | "&#61;"
+  html              | "&#x2B;"  | "&#x2F;"   | "&#x3D;"
+  small_html        | "&#x2b;"  | "&#x2f;"   | "&#x3d;"
+}
+
+const first_bytes = ascii_set(`\%&`)
+
+fn Symbol.of(character: u8) -> Symbol? {
+  match character {
+    '+' => :plus
+    '/' => :slash
+    '=' => :equals
+    else => none
+  }
+}
+
+fn Spelling.of(self, symbol: Symbol) -> Str {
+  match symbol {
+    :plus => @plus
+    :slash => @slash
+    :equals => @equals
+  }
+}
+
+// A stretch has one spelling for each symbol.
+pub data Spellings { plus: Spelling = :plain, slash: Spelling = :plain, equals: Spelling = :plain }
+
+pub fn Spellings.are_plain(self) -> Bool { self == Spellings {} }
+
+fn Spellings.of(self, symbol: Symbol) -> edit Spelling {
+  match symbol {
+    :plus => @plus
+    :slash => @slash
+    :equals => @equals
+  }
+}
+
+// How much longer a character is for being spelled this way.
+fn Spellings.extra_bytes(self, character: u8) -> u8 {
+  symbol = Symbol.of(character) else return 0
+  u8(@of(symbol).of(symbol).size - 1)
+}
+
+pub fn Spellings.escaped_size(self, plain: [u8]) -> Int {
+  plain.size + plain.sum(character => Int(@extra_bytes(character)))
+}
+
+pub fn Spellings.escaped(self, plain: [u8]) -> List<u8> {
+  claim result.size == @escaped_size(plain)
+
+  var text = List<u8>()
+  for character in plain {
+    if Symbol.of(character) is some(symbol) {
+      text.extend(@of(symbol).of(symbol))
+    } else {
+      text.push(character)
+    }
+  }
+
+  text
+}
+
+// Replaces each escape with its character, however it's spelled.
+pub fn unescaped(text: [u8]) -> List<u8> {
+  var plain = List<u8>(), rest = text
+  plain.reserve_exact(text.size)
+  while rest.find_in(first_bytes) is some(at) {
+    plain.extend(rest[..at])
+    found = starting(rest[at..])
+    plain.push(found?.symbol.character else rest[at])
+    rest = rest[at + (found?.size() else 1)..]
+  }
+
+  plain.extend(rest)
+  plain
+}
+
+data Escape { symbol: Symbol, spelling: Spelling }
+
+fn Escape.size(self) -> Size { @spelling.of(@symbol).size }
+
+// Returns the escape that `text` starts with.
+fn starting(text: [u8]) -> Escape? {
+  claim if result is some(found) {
+    found.size() > 1 and text.starts_with(found.spelling.of(found.symbol))
+  }
+
+  match text {
+    ['\\', '/', ..] => Escape { symbol: :slash, spelling: :short_json }
+    ['\\', '\\', '/', ..] => Escape { symbol: :slash, spelling: :short_json_in_sql }
+    ['\\', 'u', ..] => spelled_as(text, :json) else spelled_as(text, :small_json)
+    ['\\', '\\', 'u', ..] =>
+      spelled_as(text, :json_in_sql) else spelled_as(text, :small_json_in_sql)
+    ['%', ..] => spelled_as(text, :url) else spelled_as(text, :small_url)
+    ['&', '#', 'x', ..] => spelled_as(text, :html) else spelled_as(text, :small_html)
+    ['&', '#', ..] => spelled_as(text, :decimal_html)
+    else => none
+  }
+}
+
+inline fn spelled_as(text: [u8], spelling: Spelling) -> Escape? {
+  symbol = try Symbol.all.first_where(symbol => text.starts_with(spelling.of(symbol)))
+  Escape { symbol, spelling }
+}
