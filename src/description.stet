@@ -1,9 +1,10 @@
 // All that's needed, besides a stretch's bytes, to spell it again exactly. It's stored as:
 //
 //   1 byte  from the lowest bit: the alphabet plus one (3 bits), the case (2 bits), and a flag for
-//           each of the optional parts below
+//           each of the last three parts below. With escapes, the alphabet is plus five.
 //   varint  the number of digits, unless it's an identifier
 //   bitmap  if the case is mixed, a bit for each digit
+//   2 bytes with escapes, the spellings of + and / (4 bits each, from the lowest) and then of =
 //   1 byte  the spare bits, if any is set
 //   1 byte  the number of = signs after the digits, if there are any
 //   lines   if there are several: the line break, with its size before it, then the number of runs
@@ -13,6 +14,7 @@ part proofs/description
 import cursor { Cursor }
 import leb128
 import ./damage { Damage }
+import ./escape { Spelling, Spellings }
 import ./identifier
 import ./matcher
 
@@ -43,6 +45,7 @@ pub data Layout {
   padding: u8 = 0,
   lines: List<LineRun> = [],  // all but the last line, which has the digits that are left
   line_break: List<u8> = [],  // what stands between two lines, with any indentation
+  spellings: Spellings = Spellings {},
 }
 
 pub data Description {
@@ -53,6 +56,9 @@ pub data Description {
 
 // No description begins with this byte, so it can end a series of them.
 pub const end_mark: u8 = 0
+
+// This moves base64 and base64url to the two codes that version 1 left unused.
+const escaped_offset = 4
 
 const has_spare_bits: u8 = 1 << 5
 const has_padding: u8 = 1 << 6
@@ -77,6 +83,7 @@ spec fn fit_in(lines: [LineRun], digits: Int) -> Bool {
 // Some text could have this layout.
 pub spec fn Layout.is_valid(self) -> Bool {
   (@alphabet.fixed_digits else @digits) == @digits
+    and (@spellings.are_plain() or @alphabet is :base64 | :base64_url)
     and fit_in(@lines, @digits)
     and @line_break.size <= if @lines.is_empty() { 0 } else { matcher.max_input }
 }
@@ -91,6 +98,7 @@ pub fn Layout.check(self) -> Bool {
   claim result == @is_valid()
 
   if (@alphabet.fixed_digits else @digits) != @digits { return false }
+  if not (@spellings.are_plain() or @alphabet is :base64 | :base64_url) { return false }
   if @line_break.size > if @lines.is_empty() { 0 } else { matcher.max_input } { return false }
   var digits_left: Count = @digits
   for run in @lines {
@@ -115,7 +123,8 @@ proof fn lines_are_few(layout: Layout) {
   claim layout.lines.size <= breaks_in(layout.lines) <= layout.digits
 }
 
-pub fn Layout.text_size(self) -> Size {
+// The size of the stretch without escapes. What they add depends on its bytes.
+pub fn Layout.plain_size(self) -> Size {
   proved require @is_valid()
   claim result == @digits + @padding + breaks_in(@lines) * @line_break.size
 
@@ -124,6 +133,7 @@ pub fn Layout.text_size(self) -> Size {
 }
 
 pub fn Description.write(self, edit out: List<u8>) {
+  proved require @is_valid()
   claim out == old out + @stored()
 
   case_code: u8 = match @case {
@@ -132,7 +142,9 @@ pub fn Description.write(self, edit out: List<u8>) {
     :mixed(_) => 2
   }
 
-  var first = u8(Int(@layout.alphabet) + 1) | (case_code << 3)
+  spellings = @layout.spellings
+  offset = if spellings.are_plain() { 0 } else { escaped_offset }
+  var first = u8(Int(@layout.alphabet) + 1 + offset) | (case_code << 3)
   if @spare_bits != 0 { first |= has_spare_bits }
   if @layout.padding != 0 { first |= has_padding }
   if not @layout.lines.is_empty() { first |= has_lines }
@@ -141,6 +153,11 @@ pub fn Description.write(self, edit out: List<u8>) {
   out.push(first)
   if @layout.alphabet.fixed_digits is none { leb128.put(edit out, u64(@layout.digits)) }
   if @case is :mixed(capitals) { out.extend(capitals) }
+  if not spellings.are_plain() {
+    out.push(u8(Int(spellings.plus) + 16 * Int(spellings.slash)))
+    out.push(u8(Int(spellings.equals)))
+  }
+
   if @spare_bits != 0 { out.push(@spare_bits) }
   if @layout.padding != 0 { out.push(@layout.padding) }
   if not @layout.lines.is_empty() { @layout.write_lines(edit out) }
@@ -180,11 +197,15 @@ pub fn read(edit input: Cursor) -> Description? fails Damage | cursor.Error {
   first = input.u8()
   if first == end_mark { return none }
 
-  alphabet = Alphabet.all.get(Int(first & 7) - 1) else fail Damage.malformed
+  code = Int(first & 7) - 1
+  has_escapes = code >= Alphabet.all.size
+  offset = if has_escapes { escaped_offset } else { 0 }
+  alphabet = Alphabet.all.get(code - offset) else fail Damage.malformed
   prove every described: Description {
     if described.starts(old input.rest) {
       first == described.first_byte()
         and alphabet == described.layout.alphabet
+        and has_escapes != described.layout.spellings.are_plain()
         and described.is_read_up_to(1, old input.rest, input.rest)
     }
   }
@@ -203,17 +224,25 @@ pub fn read(edit input: Cursor) -> Description? fails Damage | cursor.Error {
     }
   }
 
+  spellings = if has_escapes { read_spellings(edit input) } else { Spellings {} }
+  prove every described: Description {
+    if described.starts(old input.rest) {
+      spellings == described.layout.spellings
+        and described.is_read_up_to(4, old input.rest, input.rest)
+    }
+  }
+
   spare_bits = read_if(first & has_spare_bits != 0, edit input)
   padding = read_if(first & has_padding != 0, edit input)
   prove every described: Description {
     if described.starts(old input.rest) {
       spare_bits == described.spare_bits
         and padding == described.layout.padding
-        and described.is_read_up_to(5, old input.rest, input.rest)
+        and described.is_read_up_to(6, old input.rest, input.rest)
     }
   }
 
-  var layout = Layout { alphabet, digits, padding }
+  var layout = Layout { alphabet, digits, padding, spellings }
   if first & has_lines != 0 { layout.read_lines(edit input) }
   Description { layout, case, spare_bits }
 }
@@ -228,6 +257,14 @@ inline fn read_case(first: u8, digits: Count, edit input: Cursor) -> Case
   }
 }
 
+inline fn read_spellings(edit input: Cursor) -> Spellings fails Damage | cursor.Error {
+  digits = input.u8()
+  plus = Spelling.all.get(digits % 16) else fail Damage.malformed
+  slash = Spelling.all.get(digits / 16) else fail Damage.malformed
+  equals = Spelling.all.get(input.u8()) else fail Damage.malformed
+  Spellings { plus, slash, equals }
+}
+
 inline fn read_if(is_stored: Bool, edit input: Cursor) -> u8 fails cursor.Error {
   if is_stored { input.u8() } else { 0 }
 }
@@ -236,7 +273,7 @@ fn Layout.read_lines(edit self, edit input: Cursor) fails Damage | cursor.Error 
   proved require @is_valid() and @lines.is_empty()
   claim input.rest.size <= old input.rest.size
   claim if succeeds { @is_valid() and @digits == old @digits }
-  claim @alphabet == old @alphabet and @padding == old @padding
+  claim @alphabet == old @alphabet and @padding == old @padding and @spellings == old @spellings
   claim every layout: Layout {
     if layout.lines_start(old input.rest, @digits) {
       succeeds

@@ -162,7 +162,7 @@ fn tally_of(decoded: stretch.Decoded, text_size: Size, depth: Depth) -> Tally {
 
 // Adds a stretch's gap and description, or returns false if converting it wouldn't save space.
 fn Streams.describe(edit self, decoded: stretch.Decoded, gap: Size, text_size: Size) -> Bool {
-  proved require decoded.is_valid() and text_size == decoded.description.layout.text_size()
+  proved require decoded.is_valid()
 
   // What's added here, the stretch's bytes and its end mark come to less than its text.
   claim if result {
@@ -262,7 +262,7 @@ fn Readers.read_layer(edit self, size: Count, home: Home, depth: Depth) -> List<
     described = @read_entry(size - out.size, home, depth, edit out) else return out
     byte_count = described.layout.byte_count()
     bytes = @read_layer(byte_count, home_for(byte_count), depth + 1)
-    stretch.spell(described, bytes, edit out)
+    stretch.spell(described, bytes, size, edit out)
   }
 }
 
@@ -280,7 +280,7 @@ inline fn Readers.read_entry(
   claim if succeeds and result is some(described) {
     described.is_valid()
       and depth < max_layers
-      and out.size + described.layout.text_size() <= old out.size + room
+      and out.size + described.layout.plain_size() <= old out.size + room
   }
 
   claim every entries: List<Entry> {
@@ -307,7 +307,7 @@ inline fn Readers.read_entry(
 
   if depth == max_layers { fail Damage.malformed }
   gap = description.read_count(edit @gaps)
-  if gap + described.layout.text_size() > room { fail Damage.malformed }
+  if gap + described.layout.plain_size() > room { fail Damage.malformed }
   @read_plain(gap, home, edit out)
   described
 }

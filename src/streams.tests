@@ -26,6 +26,12 @@ test "a stretch that overruns its block is refused" {
   expect streams_of("id=00112233445566FF").join(18) fails Damage.malformed
 }
 
+test "escapes that overrun their block are refused" {
+  streams = Streams { gaps: [0], descriptions: [6, 4, 0x70, 0, 0, 0], short_values: [0xff; 3] }
+  expect streams.join(12) == "%2F%2F%2F%2F".bytes
+  expect streams.join(each(4, 11)) fails Damage.malformed
+}
+
 test "damaged descriptions never cause a panic" (pieces: List<Piece>, at: u16, byte: u8) {
   dump = dump_of(pieces)
   var streams = streams_of(dump)

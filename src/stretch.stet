@@ -1,6 +1,8 @@
 // Turns one stretch of text into bytes and a description, and back.
 import ./base64
+import ./damage { Damage }
 import ./description { Alphabet, Case, Description, Layout, breaks_in, digits_in }
+import ./escape
 import ./hex
 import ./identifier
 
@@ -12,7 +14,7 @@ pub spec fn Decoded.is_valid(self) -> Bool {
 
 pub spec fn Decoded.spells(self, text: [u8]) -> Bool {
   @is_valid()
-    and text.size == @description.layout.text_size()
+    and text.size >= @description.layout.plain_size()
     and spelled(@description, @bytes) == text
 }
 
@@ -22,19 +24,26 @@ pub fn decode(text: [u8], take layout: Layout) -> Decoded? {
   claim never panics
   claim if result is some(decoded) { decoded.spells(text) }
 
-  if not layout.check() or layout.text_size() != text.size { return none }
-  decoded = try if layout.lines.is_empty() {
-    decode_digits(text[..layout.digits], layout)
+  decoded = try if layout.spellings.are_plain() {
+    decode_plain(text, layout)
   } else {
-    digits = join_lines(text, layout)
-    decode_digits(digits, layout)
+    decode_plain(escape.unescaped(text), layout)
   }
 
   if spelled(decoded.description, decoded.bytes) == text { decoded } else { none }
 }
 
+inline fn decode_plain(text: [u8], take layout: Layout) -> Decoded? {
+  claim if result is some(decoded) { decoded.is_valid() }
+
+  if not layout.check() or layout.plain_size() != text.size { return none }
+  if layout.lines.is_empty() { return decode_digits(text[..layout.digits], layout) }
+  digits = join_lines(text, layout)
+  decode_digits(digits, layout)
+}
+
 fn join_lines(text: [u8], layout: Layout) -> List<u8> {
-  proved require layout.is_valid() and text.size == layout.text_size()
+  proved require layout.is_valid() and text.size == layout.plain_size()
   claim result.size == layout.digits
 
   var digits = List<u8>(), at: Size = 0
@@ -95,30 +104,44 @@ pub fn spelled(described: Description, bytes: [u8]) -> List<u8> {
   proved require described.is_valid() and bytes.size == described.layout.byte_count()
   claim never panics
   claim terminates
-  claim result.size == described.layout.text_size()
+  claim result.size >= described.layout.plain_size()
 
-  var text = List.filled(described.layout.text_size(), u8('='))
+  var text = List.filled(described.layout.plain_size(), u8('='))
   write_digits(described, bytes, edit text)
-  text
+  if described.layout.spellings.are_plain() {
+    text
+  } else {
+    described.layout.spellings.escaped(text)
+  }
 }
 
-// Appends the text that a stretch was decoded from.
-pub fn spell(described: Description, bytes: [u8], edit out: List<u8>) {
+// Appends the text that a stretch was decoded from, unless its escapes would take `out` past
+// `limit`.
+pub fn spell(described: Description, bytes: [u8], limit: Size, edit out: List<u8>) fails Damage {
   require bytes.size == described.layout.byte_count()
 
-  proved require described.is_valid()
-  claim out == old out + spelled(described, bytes)
+  proved require described.is_valid() and out.size + described.layout.plain_size() <= limit
+  claim out.size <= limit
+  claim succeeds == (old out.size + spelled(described, bytes).size <= limit)
+  claim if succeeds { out == old out + spelled(described, bytes) }
 
   start = out.size
-  out.grow_by(described.layout.text_size(), '=')
-  prove out[start..] == List.filled(described.layout.text_size(), u8('='))
+  out.grow_by(described.layout.plain_size(), '=')
+  prove out[start..] == List.filled(described.layout.plain_size(), u8('='))
   write_digits(described, bytes, edit out[start..])
+
+  spellings = described.layout.spellings
+  if spellings.are_plain() { return }
+  if start + spellings.escaped_size(out[start..]) > limit { fail Damage.malformed }
+  escaped = spellings.escaped(out[start..])
+  out.truncate(start)
+  out.extend(escaped)
 }
 
 // Overwrites all of `text` but its padding.
 fn write_digits(described: Description, bytes: [u8], edit text: [u8]) {
   proved require described.is_valid() and bytes.size == described.layout.byte_count()
-  proved require text.size == described.layout.text_size()
+  proved require text.size == described.layout.plain_size()
 
   layout = described.layout
   edit digits = text[..layout.digits]
@@ -130,7 +153,7 @@ fn write_digits(described: Description, bytes: [u8], edit text: [u8]) {
 // The digits start out together at the front of `text`. They're moved to its back, so that each
 // line can be brought forward without overwriting a later one.
 fn break_lines(layout: Layout, edit text: [u8]) {
-  proved require layout.is_valid() and text.size == layout.text_size() - layout.padding
+  proved require layout.is_valid() and text.size == layout.plain_size() - layout.padding
 
   var from = text.size - layout.digits, to = 0
   text.copy_items(0, from, layout.digits)

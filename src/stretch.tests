@@ -2,6 +2,7 @@ import codec
 import cursor
 import ./damage { Damage }
 import ./description { LineRun }
+import ./escape { Spellings }
 import ./samples { noise }
 
 // Decodes text that has to be accepted, and checks that its description survives being stored.
@@ -95,4 +96,36 @@ test "identifiers give their 16 bytes, in any case" {
 
 test "a ULID of more than 128 bits is refused" {
   expect decode("81ARZ3NDEKTSV4RRFFQ69G5FAV", Layout { alphabet: :ulid, digits: 26 }) is none
+}
+
+fn stored_size(decoded: Decoded) -> Size {
+  var stored = List<u8>()
+  decoded.description.write(edit stored)
+  stored.size
+}
+
+test "escapes change no byte, and add two to a description however many there are" (
+  size: u8,
+  seed: u8,
+  spellings: Spellings,
+) {
+  text = codec.base64(each(noise(8 * Int(size), seed), List.filled(size, u8(0xff))))
+  plain = from_base64(text)
+  escaped = decoded_as(spellings.escaped(text), Layout { ..plain.description.layout, spellings })
+  expect escaped.bytes == plain.bytes
+  expect stored_size(escaped) == stored_size(plain) + if spellings.are_plain() { 0 } else { 2 }
+}
+
+test "a symbol that isn't spelled as the layout says is refused" {
+  layout = Layout { alphabet: :base64, digits: 4, spellings: Spellings { slash: :url } }
+  expect decoded_as("a%2Fb%2F", layout).bytes == [0x6b, 0xf6, 0xff]
+  expect decode("a%2Fb{each("/", "%2f", `\/`, "%2B", "%2")}", layout) is none
+}
+
+test "only base64 has spellings, and only the listed ones" {
+  layout = Layout { alphabet: :hex, digits: 6, spellings: Spellings { slash: :url } }
+  expect decode("c0ffee", layout) is none
+  stored: [u8; 4] = each([6, 4, 12, 0], [6, 4, 12 * 16, 0], [7, 4, 0, 12])
+  var input = cursor.new(stored)
+  expect description.read(edit input) fails Damage.malformed
 }

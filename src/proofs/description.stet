@@ -8,6 +8,7 @@ pub spec fn Description.stored(self) -> List<u8> {
   [u8(@first_byte())]
     + @stored_digits()
     + @stored_capitals()
+    + stored_spellings(@layout.spellings)
     + unless_zero(@spare_bits)
     + unless_zero(@layout.padding)
     + @layout.stored_lines()
@@ -24,6 +25,7 @@ spec fn Description.first_byte(self) -> Int {
 
   Int(@layout.alphabet)
     + 1
+    + 4 * Int(not @layout.spellings.are_plain())
     + 8 * case_code
     + 32 * Int(@spare_bits != 0)
     + 64 * Int(@layout.padding != 0)
@@ -36,6 +38,11 @@ spec fn Description.stored_digits(self) -> List<u8> {
 
 spec fn Description.stored_capitals(self) -> List<u8> {
   if @case is :mixed(capitals) { capitals } else { [] }
+}
+
+spec fn stored_spellings(spellings: Spellings) -> List<u8> {
+  if spellings.are_plain() { return [] }
+  [u8(Int(spellings.plus) + 16 * Int(spellings.slash)), u8(Int(spellings.equals))]
 }
 
 spec fn unless_zero(byte: u8) -> List<u8> {
@@ -71,8 +78,9 @@ spec fn runs_start(lines: [LineRun], bytes: [u8], runs: Int, digits: Int) -> Boo
 spec fn Description.is_read_up_to(self, parts: Int, bytes: [u8], rest: [u8]) -> Bool {
   if not @starts(bytes) { return false }
   var left = @layout.stored_lines() + bytes[@stored().size..]
-  if parts < 5 { left = unless_zero(@layout.padding) + left }
-  if parts < 4 { left = unless_zero(@spare_bits) + left }
+  if parts < 6 { left = unless_zero(@layout.padding) + left }
+  if parts < 5 { left = unless_zero(@spare_bits) + left }
+  if parts < 4 { left = stored_spellings(@layout.spellings) + left }
   if parts < 3 { left = @stored_capitals() + left }
   if parts < 2 { left = @stored_digits() + left }
   rest == left

@@ -151,7 +151,7 @@ spec fn Entry.fits(self, room: Int, home: Home, depth: Int) -> Bool {
   @home == home
     and depth < max_layers
     and described.is_valid()
-    and @plain.size + described.layout.text_size() <= room
+    and @plain.size + described.layout.plain_size() <= room
 }
 
 proof fn first_entry_fits(entries: [Entry], at: Int, home: Home, depth: Int) {
