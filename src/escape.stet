@@ -94,6 +94,88 @@ pub fn unescaped(text: [u8]) -> List<u8> {
   plain
 }
 
+// Returns the character that `text` starts with, however it's spelled.
+pub inline fn first_character(text: [u8]) -> u8? {
+  starting(text)?.symbol.character else text.first()
+}
+
+// A piece of a text that has one spelling for each symbol. In its width, an escape counts as one.
+pub data Span { start: Size, end: Size, width: Size = 0, spellings: Spellings = Spellings {} }
+
+pub fn Span.at(start: Size) -> Span { Span { start, end: start } }
+
+pub spec fn Span.lies_in(self, text: [u8]) -> Bool { @start + @width <= @end <= text.size }
+
+// Goes on over at most `limit` characters of a set, and stops before a second spelling of a symbol.
+pub inline fn Span.over(self, text: [u8], set: AsciiSet, limit: Size) -> Span {
+  proved require @lies_in(text)
+  claim result.start == @start and result.lies_in(text)
+  claim 0 <= result.width - @width <= min(limit, result.end - @end)
+
+  count = text[@end..].first_items(limit).skip(0, set)
+  if @spellings.are_plain() and starting(text[@end + count..]) is none {
+    return Span { ..self, end: @end + count, width: @width + count }
+  }
+
+  @over_escapes(text, set, limit)
+}
+
+fn Span.over_escapes(self, text: [u8], set: AsciiSet, limit: Size) -> Span {
+  proved require @lies_in(text)
+  claim result.start == @start and result.lies_in(text)
+  claim 0 <= result.width - @width <= min(limit, result.end - @end)
+
+  var end = @end, left = limit, spellings = @spellings, plain = spellings.plain_part(set)
+  loop {
+    count = text[end..].first_items(left).skip(0, plain)
+    end += count
+    left -= count
+    found = starting(text[end..]) else break
+    if left == 0 { break }
+    if not set.has(found.symbol.character) { break }
+    if spellings.of(found.symbol) != found.spelling {
+      // A plain symbol isn't noted as it goes by, so a symbol's first escape has to look back.
+      if spellings.of(found.symbol) != :plain or text[@start..end].has(found.symbol.character) {
+        break
+      }
+
+      spellings.of(found.symbol) = found.spelling
+      plain = spellings.plain_part(set)
+    }
+
+    end += found.size()
+    left -= 1
+  }
+
+  Span { start: @start, end, width: @width + limit - left, spellings }
+}
+
+pub data Skipped { end: Size, width: Size }
+
+// Skips at most `limit` characters of a set, however they're spelled.
+pub inline fn skip(text: [u8], start: Size, set: AsciiSet, limit: Size) -> Skipped {
+  proved require start <= text.size
+  claim start + result.width <= result.end <= text.size and result.width <= limit
+
+  var end = start, width: Size = 0
+  loop {
+    span = Span.at(end).over(text, set, limit - width)
+    if span.width == 0 { return Skipped { end, width } }
+    end = span.end
+    width += span.width
+  }
+}
+
+// The characters of a set that aren't escaped.
+inline fn Spellings.plain_part(self, set: AsciiSet) -> AsciiSet {
+  var plain = set
+  for symbol in Symbol.all {
+    if @of(symbol) != :plain { plain = plain.without([symbol.character]) }
+  }
+
+  plain
+}
+
 data Escape { symbol: Symbol, spelling: Spelling }
 
 fn Escape.size(self) -> Size { @spelling.of(@symbol).size }

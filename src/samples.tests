@@ -77,6 +77,7 @@ pub type Step =
   | add_uuid
   | add_ulid
   | pad(u8)
+  | escape(Escaping, from: u8)
   | wrap(widths: List<u8>, LineBreak)
   | capitals(period: u8)
   | typo(at: u8, byte: u8)
@@ -102,6 +103,10 @@ fn after_step(take text: List<u8>, step: Step) -> List<u8> {
     :base64(url, padded) =>
       return codec.base64_with(text, codec.Base64Options { url, padded }).into_bytes()
     :wrap(widths, line_break) => return wrapped(text, widths, line_break.text)
+    :escape(escaping, from) => {
+      tail = text.split_off(min(from, text.size))
+      text.extend(escaping.of(tail))
+    }
     :add_uuid => text.extend(" {uuid_for(text.size)}")
     :add_ulid => text.extend(" 01ARZ3NDEKTSV4RR{codec.hex(noise(5, text.size)).upper_ascii()}")
     :pad(count) => text.grow_by(count % 6, '=')

@@ -3,6 +3,7 @@
 // All of this is guesswork. A wrong guess can cost space, but never correctness, since
 // `stretch.decode` checks each one.
 import ./description { Alphabet, Layout, LineRun }
+import ./escape { Span }
 import ./identifier
 import ./matcher
 
@@ -241,7 +242,8 @@ fn base64_in_run(text: [u8], start: Size, head_end: Size) -> Found? {
   standard = stretch_at(text, start, :base64, base64_digits)
   url_safe = stretch_at(text, start, :base64_url, base64_url_digits)
   longest = if url_safe.end > standard.end { url_safe } else { standard }
-  if longest.end - start >= min_run { longest } else { none }
+  layout = longest.layout
+  if layout.digits + layout.padding >= min_run { longest } else { none }
 }
 
 // Any long name is valid base64, but decoding it would hide its words from the matcher. Two in five
@@ -255,28 +257,33 @@ fn looks_like_base64(head: [u8]) -> Bool {
 inline fn stretch_at(text: [u8], start: Size, alphabet: Alphabet, digits: AsciiSet) -> Found {
   claim result.start == start and text.skip(start, digits) <= result.end <= text.size
 
-  var end = text.skip(start, digits)
-  var width = end - start
-  var layout = Layout { alphabet, digits: width }
-  line_break = line_break_at(text, end)
-  while width > 0 and not line_break.is_empty() and text[end..].starts_with(line_break) {
-    invariant every run in layout.lines { run.count <= end }
+  var span = Span.at(start).over(text, digits, text.size)
+  var width = span.width, lines = List<LineRun>()
+  line_break = line_break_at(text, span.end)
+  while width > 0 and not line_break.is_empty() and text[span.end..].starts_with(line_break) {
+    invariant every run in lines { run.count <= span.end }
 
-    line_end = text.skip(end + line_break.size, digits)
-    next_width = line_end - end - line_break.size
-    if not is_next_line(width, next_width, line_break, text.get(line_end)) { break }
-    if alphabet is not :hex and ends_in_identifier(text[line_end - next_width..line_end]) { break }
-    add_line(edit layout.lines, width)
-    layout.digits += next_width
-    (end, width) = (line_end, next_width)
+    line_start = span.end + line_break.size
+    longer = Span { ..span, end: line_start }.over(text, digits, text.size)
+    if longer.width == span.width { break }
+
+    // A line is judged whole, even if a second spelling ends the stretch inside it.
+    line_end = escape.skip(text, longer.end, digits, text.size).end
+    follower = escape.first_character(text[line_end..])
+    is_plain = line_end - line_start == longer.width - span.width
+    unescaped: List<u8> = if is_plain { [] } else { escape.unescaped(text[line_start..line_end]) }
+    line = if is_plain { text[line_start..line_end] } else { unescaped[..] }
+    if not is_next_line(width, line.size, line_break, follower) { break }
+    if alphabet is not :hex and ends_in_identifier(line) { break }
+    add_line(edit lines, width)
+    (span, width) = (longer, longer.width - span.width)
   }
 
+  padded = if alphabet is :hex { span } else { span.over(text, "=", max_padding) }
+  padding = u8(padded.width - span.width)
+  var layout = Layout { alphabet, digits: span.width, padding, lines, spellings: padded.spellings }
   if not layout.lines.is_empty() { layout.line_break = line_break }
-  if alphabet is not :hex {
-    layout.padding = u8(text[end..].first_items(max_padding).skip(0, "="))
-  }
-
-  Found { start, end: end + layout.padding, layout }
+  Found { start, end: padded.end, layout }
 }
 
 // Returns the line break and the spaces after it, or nothing if there's no line break here.

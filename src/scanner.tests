@@ -1,5 +1,5 @@
 import codec
-import ./samples { noise, uuid_for }
+import ./samples { Escaping, equals_signs, noise, pluses, slashes, uuid_for }
 
 // Shows what is found, as in "id=hex<c0ffee>;".
 fn marked(text: [u8]) -> Text {
@@ -239,4 +239,43 @@ test "base64 goes on through flat colors, and digits that would be a ULID by the
   line = each("AAAA".repeat(19), "3d3d".repeat(19), "qz7m".repeat(19), token + ulid)
   text = [token, line, line, token].join("\n")
   expect marked(text) == "base64<{text}>"
+}
+
+const letters = "q83vEjRWeJCrze8SNFZ4"
+
+test "a stretch goes on through any one spelling of each symbol" {
+  (plus, slash, equals) = (each(pluses), each(slashes), each(equals_signs))
+  text = "{letters}{plus}a{slash}{slash}\n{plus}Zm9vYm{slash}Zg{equals}{equals}"
+  found = next(text, 0) else panic("no stretch")
+  expect (found.start, found.end) == (0, text.size)
+  expect found.layout.digits == 24 + 10 and found.layout.padding == 2
+  expect found.layout.lines == [LineRun { width: 24, count: 1 }]
+  expect found.layout.spellings.escaped("+/=") == "{plus}{slash}{equals}".bytes
+}
+
+test "a stretch ends before a second spelling, on any of its lines" {
+  spellings = each(pluses, slashes)
+  (first, second) = (each(spellings), each(spellings))
+  if first == second { return }
+  before = "{letters}{first}{letters}{each("", "\nZm9")}"
+  expect marked("{before}{second}{letters}").starts_with("base64<{before}>")
+}
+
+test "padding ends before a second spelling, or after four signs" {
+  (first, second) = (each(equals_signs), each(equals_signs))
+  taken = if first == second { 3 } else { 0 }
+  expect marked("{letters}{first}{second.repeat(4)}")
+    == "base64<{letters}{first}{second.repeat(taken)}>{second.repeat(4 - taken)}"
+}
+
+test "a broken or unlisted escape ends a stretch" {
+  rest =
+    each(`\u002`, `\u002C`, `\\\/`, `\\\\u002B`, "%2", "%252F", "&#47", "&#x2F", "&#047;", "&sol;")
+  expect marked("{letters}%2Ba{rest}z") == "base64<{letters}%2Ba>{rest}z"
+}
+
+test "base64url takes escapes only in its padding" (escaping: Escaping) {
+  (padded, rest) = (escaping.of("{letters}-_=="), escaping.of(each("+a", "/a")))
+  expect marked(padded).bytes == concat(["base64_url<", padded, ">"])
+  expect marked(concat(["{letters}-_", rest])).bytes == concat(["base64_url<{letters}-_>", rest])
 }
