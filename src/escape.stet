@@ -22,6 +22,7 @@ pub table Spelling  | plus: Str | slash: Str | equals: Str {
   small_html        | "&#x2b;"  | "&#x2f;"   | "&#x3d;"
 }
 
+pub const max_size = 7
 const first_bytes = ascii_set(`\%&`)
 
 fn Symbol.of(character: u8) -> Symbol? {
@@ -174,6 +175,29 @@ inline fn Spellings.plain_part(self, set: AsciiSet) -> AsciiSet {
   }
 
   plain
+}
+
+pub data Placed { start: Size, end: Size, character: u8 }
+
+// Returns the escape that has the byte at `at` in it.
+pub fn around(text: [u8], at: Size) -> Placed? {
+  proved require at < text.size
+  claim if result is some(placed) { placed.start <= at < placed.end <= text.size }
+
+  for start in max(at + 1 - max_size, 0)..=at {
+    found = starting(text[start..]) else continue
+    if start + found.size() <= at or splits_backslashes(text, start) { continue }
+    return Placed { start, end: start + found.size(), character: found.symbol.character }
+  }
+
+  none
+}
+
+// In \\\/ the first two backslashes are a pair, which leaves only one for the escape.
+fn splits_backslashes(text: [u8], start: Size) -> Bool {
+  if not text[start..].starts_with(`\\`) { return false }
+  last_other = text[..start].find_last_where(c => c != '\\') else -1
+  (start - last_other) % 2 == 0
 }
 
 data Escape { symbol: Symbol, spelling: Spelling }

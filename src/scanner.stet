@@ -2,6 +2,9 @@
 //
 // All of this is guesswork. A wrong guess can cost space, but never correctness, since
 // `stretch.decode` checks each one.
+//
+// An escape such as %2F counts as the one character that it stands for. So runs and lines are
+// unescaped before they're judged, and the rules that judge them don't know of escapes.
 import ./description { Alphabet, Layout, LineRun }
 import ./escape { Span }
 import ./identifier
@@ -14,7 +17,10 @@ inline fn is_run_character(c: u8) -> Bool {
   ((c | 0x20) -% 'a' < 26) | (c -% '/' < 11) | (c == '+') | (c == '-') | (c == '_')
 }
 
+inline fn is_escape_punctuation(c: u8) -> Bool { c is '\\' | '%' | '&' | '#' | ';' }
+
 const run_characters = ascii_set_where(c => is_run_character(c))
+const run_or_escape_bytes = ascii_set_where(c => is_run_character(c) or is_escape_punctuation(c))
 const hex_digits = ascii_set("0123456789abcdefABCDEF")
 const decimal_digits = ascii_set("0123456789")
 const base64_digits = ascii_set_where(c => c.is_letter() or c.is_digit() or c is '+' | '/')
@@ -64,15 +70,42 @@ pub fn next(text: [u8], from: Size) -> Found? {
     decreases text.size - at
 
     start = after_escape(text, try find_run(text, at))
-    head_end = text.first_items(start + head_size).skip(start, run_characters)
-    uuid = uuid_in_run(text[..head_end], start)
-    if uuid?.start == start { return uuid }
-    id = ulid_in_run(text[..uuid?.start else head_end], start) else uuid
-    if (hex_in_run(text, start, id?.start else head_end) else id) is some(found) { return found }
-    if base64_in_run(text, start, head_end) is some(found) { return found }
+    head = Span.at(start).over(text, run_characters, head_size)
+    found = if head.spellings.are_plain() {
+      stretch_in_run(text, head, text[start..head.end])
+    } else {
+      stretch_in_run(text, head, escape.unescaped(text[start..head.end]))
+    }
 
-    at = if head_end - start == head_size { head_end - head_overlap } else { head_end }
+    if found is not none { return found }
+    at = if head.width < head_size {
+      head.end
+    } else {
+      place_in(text, head, head_size - head_overlap)
+    }
   }
+}
+
+// `characters` are those of the run's head, without their escapes.
+fn stretch_in_run(text: [u8], head: Span, characters: [u8]) -> Found? {
+  proved require head.lies_in(text) and text.size <= matcher.max_input
+  claim if result is some(found) { found.lies_in(head.start, text.size) }
+
+  uuid = uuid_in_run(characters)
+  id = ulid_in_run(characters[..uuid?.start else characters.size]) else uuid
+  if hex_in_run(characters[..id?.start else characters.size], text[..head.start]) is some(index) {
+    return stretch_at(text, place_in(text, head, index), :hex, hex_digits)
+  }
+
+  found = take id else return base64_in_run(text, head, characters)
+  start = place_in(text, head, found.start)
+  Found { start, end: start + found.layout.digits, layout: found.layout }
+}
+
+// Returns where one of a head's characters starts in the text.
+inline fn place_in(text: [u8], head: Span, index: Size) -> Size {
+  if head.spellings.are_plain() { return head.start + index }
+  escape.skip(text, head.start, run_characters, index).end
 }
 
 // Says where to end a block, given the most text that it could hold. A cut inside a group of digits
@@ -104,19 +137,84 @@ fn after_escape(text: [u8], start: Size) -> Size {
   start + Int(is_escape)
 }
 
-// Looks at 64 bytes at a time, with a bit for each.
-simd fn find_run(text: [u8], from: Size) -> Size? {
-  claim if result is some(start) { from <= start < text.size and is_run_character(text[start]) }
+// Returns the start of the first run that's long enough. A second spelling ends a run too.
+fn find_run(text: [u8], from: Size) -> Size? {
+  proved require from <= text.size
+  claim if result is some(start) { from <= start < text.size }
 
   var at = from
-  while at + 64 <= text.size {
-    var starts = u64(run_characters_at(text, at)) | (u64(run_characters_at(text, at + 32)) << 32)
-    for doubling in [1, 2, 4, min_run / 2] { starts &= starts >> doubling }
-    if starts != 0 { return at + starts.trailing_zeros() }
+  loop {
+    decreases text.size - at
+
+    clue = try find_clue(text, at)
+    start = at + start_of_run(text[at..], clue - at)
+    run = Span.at(start).over(text, run_characters, min_run)
+    if run.width == min_run { return start }
+    at = max(run.end, at + 1)
+  }
+}
+
+// Goes back from `end`, which may be inside an escape. If that's an =, the run starts after it.
+inline fn start_of_run(text: [u8], end: Size) -> Size {
+  proved require end <= text.size
+  claim result <= text.size
+
+  var start = end
+  loop {
+    decreases start
+
+    while start > 0 and is_run_character(text[start - 1]) { start -= 1 }
+    if start == 0 or not is_escape_punctuation(text[start - 1]) { return start }
+    placed = escape.around(text, start - 1) else return start
+    if not is_run_character(placed.character) { return placed.end }
+    start = placed.start
+  }
+}
+
+// Finds `min_run` run characters in a row, or what may be a part of an escaped + or /. It looks at
+// 64 bytes at a time, with a bit for each.
+simd fn find_clue(text: [u8], from: Size) -> Size? {
+  claim if result is some(clue) { from <= clue < text.size }
+
+  var at = from
+  while at + 66 <= text.size {
+    var clues = u64(run_characters_at(text, at)) | (u64(run_characters_at(text, at + 32)) << 32)
+    for doubling in [1, 2, 4, min_run / 2] { clues &= clues >> doubling }
+    clues |= u64(escape_clues_at(text, at)) | (u64(escape_clues_at(text, at + 32)) << 32)
+    if clues != 0 { return at + clues.trailing_zeros() }
     at += 64 - min_run + 1
   }
 
-  find_run_of(text, at, run_characters)
+  start = try find_run_of(text, at, run_or_escape_bytes)
+  plain_run = find_run_of(text, start, run_characters)
+  for clue in start..(plain_run else (text.size - 2)) {
+    if is_escape_clue(text[clue], text[clue + 1], text[clue + 2]) { return clue }
+  }
+
+  plain_run
+}
+
+inline fn escape_clues_at(text: [u8], at: Size) -> u32 {
+  require at + 34 <= text.size
+
+  var found: u32 = 0
+  for k in 0..32 {
+    found |= if is_escape_clue(text[at + k], text[at + k + 1], text[at + k + 2]) {
+      u32(1) << k
+    } else {
+      0
+    }
+  }
+
+  found
+}
+
+// Every escaped + or / has one of these in it, and little else does.
+inline fn is_escape_clue(a: u8, b: u8, c: u8) -> Bool {
+  is_code = (b == '2') & (((c | 0x20) == 'b') | ((c | 0x20) == 'f'))
+  (((a == '%') | (a == '0') | (a == 'x')) & is_code)
+    | ((a == '\\') & (b == '/'))
+    | ((a == '&') & (b == '#') & (c == '4'))
 }
 
 inline fn run_characters_at(text: [u8], at: Size) -> u32 {
@@ -143,10 +241,10 @@ inline fn find_run_of(text: [u8], from: Size, set: AsciiSet) -> Size? {
   none
 }
 
-fn uuid_in_run(text: [u8], run_start: Size) -> Found? {
-  claim if result is some(found) { found.lies_in(run_start, text.size) }
+fn uuid_in_run(text: [u8]) -> Found? {
+  claim if result is some(found) { found.lies_in(0, text.size) }
 
-  for start in run_start..=text.size - identifier.uuid_size {
+  for start in 0..=text.size - identifier.uuid_size {
     end = start + identifier.uuid_size
     if text[start + 8] == '-' and is_uuid(text[start..end]) {
       return Found { start, end, layout: Layout { alphabet: :uuid, digits: identifier.uuid_size } }
@@ -163,12 +261,12 @@ fn is_uuid(text: [u8]) -> Bool {
 }
 
 // A ULID has no dashes to know it by, so it has to be a whole word.
-fn ulid_in_run(text: [u8], run_start: Size) -> Found? {
-  claim if result is some(found) { found.lies_in(run_start, text.size) }
+fn ulid_in_run(text: [u8]) -> Found? {
+  claim if result is some(found) { found.lies_in(0, text.size) }
 
-  for start in run_start..=text.size - identifier.ulid_size {
+  for start in 0..=text.size - identifier.ulid_size {
     end = start + identifier.ulid_size
-    if is_word(text, run_start, start, end) and looks_like_ulid(text[start..end]) {
+    if is_word(text, start, end) and looks_like_ulid(text[start..end]) {
       return Found { start, end, layout: Layout { alphabet: :ulid, digits: identifier.ulid_size } }
     }
   }
@@ -188,59 +286,55 @@ fn looks_like_ulid(word: [u8]) -> Bool {
 
 inline fn has_only(word: [u8], digits: AsciiSet) -> Bool { word.skip(0, digits) == word.size }
 
-// Hex may be only part of its run, as in 0x5f3a…, user_5f3a… or a path.
-fn hex_in_run(text: [u8], run_start: Size, head_end: Size) -> Found? {
-  claim if result is some(found) { found.lies_in(run_start, text.size) }
+// Returns where hex starts. It may be only part of its run, as in 0x5f3a…, user_5f3a… or a path.
+fn hex_in_run(head: [u8], before_run: [u8]) -> Size? {
+  claim if result is some(start) { start + min_run <= head.size }
 
-  head = text[..head_end]
-  var end = run_start
+  var end = 0
   while find_run_of(head, end, hex_digits) is some(start) {
     end = head.skip(start, hex_digits)
-    if looks_like_hex(head, run_start, start, end) {
-      return stretch_at(text, start, :hex, hex_digits)
-    }
+    if looks_like_hex(head, before_run, start, end) { return start }
   }
 
   none
 }
 
-// Judges the hex digits from `start` to `end`. `text` ends where their run's head does.
-fn looks_like_hex(text: [u8], run_start: Size, start: Size, end: Size) -> Bool {
-  require run_start <= start, start + min_run <= end <= text.size
+// Judges the hex digits from `start` to `end`.
+fn looks_like_hex(head: [u8], before_run: [u8], start: Size, end: Size) -> Bool {
+  require start + min_run <= end <= head.size
 
-  digits = text[start..end]
+  digits = head[start..end]
   if digits.size < min_hex_without_letters and has_only(digits, decimal_digits) { return false }
 
   // A long run of base64 may hold a few hex digits by chance.
-  is_whole_word = is_word(text, run_start, start, end)
-  if text.size - run_start == head_size and end < text.size and not is_whole_word { return false }
+  is_whole_word = is_word(head, start, end)
+  if head.size == head_size and end < head.size and not is_whole_word { return false }
 
   // With many As, it takes more to tell it from base64.
   if digits[..min_run].count(c => c == 'A') < 6 { return true }
-  has_hex_mark(text[..start], run_start) or (is_whole_word and not is_mostly_zeros(digits))
+  has_hex_mark(before_run, head[..start]) or (is_whole_word and not is_mostly_zeros(digits))
 }
 
-fn has_hex_mark(before: [u8], run_start: Size) -> Bool {
-  before[run_start..] == "0x".bytes or hex_marks.any(mark => before.ends_with(mark))
+fn has_hex_mark(before_run: [u8], prefix: [u8]) -> Bool {
+  prefix == "0x".bytes or (prefix.is_empty() and hex_marks.any(mark => before_run.ends_with(mark)))
 }
 
-fn is_word(text: [u8], run_start: Size, start: Size, end: Size) -> Bool {
-  (start == run_start or separators.has(text[start - 1]))
-    and (end == text.size or separators.has(text[end]))
+fn is_word(run: [u8], start: Size, end: Size) -> Bool {
+  (start == 0 or separators.has(run[start - 1])) and (end == run.size or separators.has(run[end]))
 }
 
 // Base64 spells zeros as AAAA, which would pass for hex.
 fn is_mostly_zeros(digits: [u8]) -> Bool { 2 * digits.count(c => c == 'A') > digits.size }
 
-fn base64_in_run(text: [u8], start: Size, head_end: Size) -> Found? {
-  claim if result is some(found) { found.lies_in(start, text.size) }
+fn base64_in_run(text: [u8], head: Span, characters: [u8]) -> Found? {
+  claim if result is some(found) { found.lies_in(head.start, text.size) }
 
-  if not (looks_like_base64(text[start..head_end]) or text[head_end..].starts_with("==")) {
+  if not (looks_like_base64(characters) or escape.skip(text, head.end, "=", 2).width == 2) {
     return none
   }
 
-  standard = stretch_at(text, start, :base64, base64_digits)
-  url_safe = stretch_at(text, start, :base64_url, base64_url_digits)
+  standard = stretch_at(text, head.start, :base64, base64_digits)
+  url_safe = stretch_at(text, head.start, :base64_url, base64_url_digits)
   longest = if url_safe.end > standard.end { url_safe } else { standard }
   layout = longest.layout
   if layout.digits + layout.padding >= min_run { longest } else { none }
@@ -312,8 +406,8 @@ fn ends_in_identifier(line: [u8]) -> Bool {
   if line.size < min_run { return false }
   tail = line.last_items(object_id_size)
   is_candidate = has_only(tail, hex_digits)
-    or uuid_in_run(line.last_items(identifier.uuid_size), 0) is not none
-    or ulid_in_run(line.last_items(identifier.ulid_size + 1), 0) is not none  // with its separator
+    or uuid_in_run(line.last_items(identifier.uuid_size)) is not none
+    or ulid_in_run(line.last_items(identifier.ulid_size + 1)) is not none  // with its separator
 
   // A flat color in a picture repeats one group of four digits, which may be any at all.
   is_candidate and not is_mostly_zeros(tail) and not tail.starts_with(tail[4..])

@@ -258,7 +258,7 @@ test "a stretch ends before a second spelling, on any of its lines" {
   (first, second) = (each(spellings), each(spellings))
   if first == second { return }
   before = "{letters}{first}{letters}{each("", "\nZm9")}"
-  expect marked("{before}{second}{letters}").starts_with("base64<{before}>")
+  expect marked("{before}{second}{letters}") == "base64<{before}>base64<{second}{letters}>"
 }
 
 test "padding ends before a second spelling, or after four signs" {
@@ -278,4 +278,73 @@ test "base64url takes escapes only in its padding" (escaping: Escaping) {
   (padded, rest) = (escaping.of("{letters}-_=="), escaping.of(each("+a", "/a")))
   expect marked(padded).bytes == concat(["base64_url<", padded, ">"])
   expect marked(concat(["{letters}-_", rest])).bytes == concat(["base64_url<{letters}-_>", rest])
+}
+
+test "scanning starts afresh at a second spelling, even if too little came before it" {
+  expect marked("aB{each("/", "%2f")}cD%2F{letters}").ends_with("cDbase64<%2F{letters}>")
+}
+
+test "the next row isn't taken for the next line, even with a second spelling in it" {
+  expect marked("{letters}%2Fa\nab\\/cd\tok") == "base64<{letters}%2Fa>\nab\\/cd\tok"
+}
+
+test "an escape is one of the 16 digits, at any offset" {
+  symbol = each(pluses + slashes)
+  at = each(0, 7, 14)
+  short = "{letters[..at]}{symbol}{letters[at..14]}"
+  for offset in 0..130 {
+    (before, after) = (" ".repeat(offset), " ".repeat(130 - offset))
+    expect marked("{before}{short}Q{after}") == "{before}base64<{short}Q>{after}"
+    expect next("{before}{short}{after}", 0) is none
+  }
+}
+
+test "a value may begin with an escape, after an escaped backslash or =" {
+  (before, slash) = each((`\\`, `\/`), (`\\\\`, `\\/`), ("id%3D", "%2F"), (`id\u003d`, `\u002f`))
+  value = "{slash}9j{slash}{letters}"
+  expect marked("{before}{value}") == "{before}base64<{value}>"
+}
+
+// What a line of a dump is made of, for comparing it with and without escapes.
+type Part = digits(count: u8, seed: u8) | long_digits(seed: u8) | id(Id) | other(u8)
+
+const other_parts: List<Text> = [
+  "/",
+  "//",
+  "+",
+  "=",
+  "==",
+  "-",
+  "_",
+  " ",
+  "\t",
+  "\"",
+  "\n",
+  "\r\n",
+  `\n`,
+  `\\n`,
+  `\x`,
+  "0x",
+  "X'",
+  "users",
+  "k3v9x2m7q1z8w4n",
+  "AAAAAAAAAAAAAAAA",
+]
+
+fn Part.text(self) -> Text {
+  match self {
+    :digits(count, seed) =>
+      codec.base64(noise(30, seed))[..count % 40].replace("a", "/").replace("b", "+")
+    :long_digits(seed) => codec.base64(noise(150 + Int(seed), seed))
+    :id(id) => id.text()
+    :other(pick) => other_parts[pick % other_parts.size]
+  }
+}
+
+test "escaping a text changes nothing about what's found in it" (
+  parts: List<Part>,
+  escaping: Escaping,
+) {
+  plain = parts.map(part => part.text()).join(each("", "/", "\n", " "))
+  expect marked(escaping.of(plain)) == escaping.of(marked(plain)).into_text_lossy()
 }

@@ -1,5 +1,5 @@
 import codec
-import ./samples { Piece, dump_of, noise }
+import ./samples { Escaping, Piece, dump_of, noise }
 
 fn streams_of(block: [u8]) -> Streams { split(block).streams }
 
@@ -55,6 +55,20 @@ test "layers are found inside layers" {
   expect streams.text == "7\t\\\\x\n".bytes
   expect streams.short_values == noise(20)
   expect streams.long_values == concat([`{"owner": "", "photo": "`, picture, `"}`])
+  expect streams.join(dump.size) == dump
+}
+
+test "an escaped value unwraps to the same bytes as a plain one, at every layer" (
+  size: u8,
+  seed: u8,
+  escaping: Escaping,
+) {
+  // These first bytes make the value begin with a slash.
+  picture = concat([[0xff, 0xd8, 0xff], [0; 30], noise(size, seed)])
+  var dump = copy picture
+  for _ in 0..each(1..=4) { dump = escaping.of(codec.base64(dump)) }
+  streams = streams_of(dump)
+  expect streams.text.is_empty() and streams.short_values + streams.long_values == picture
   expect streams.join(dump.size) == dump
 }
 
