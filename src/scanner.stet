@@ -78,12 +78,12 @@ pub fn next(text: [u8], from: Size) -> Found? {
     }
 
     if found is not none { return found }
-    at = if head.width < head_size {
-      head.end
-    } else {
-      place_in(text, head, head_size - head_overlap)
-    }
+    at = end_of_code(text, start) else next_head(text, head)
   }
+}
+
+inline fn next_head(text: [u8], head: Span) -> Size {
+  if head.width < head_size { head.end } else { place_in(text, head, head_size - head_overlap) }
 }
 
 // `characters` are those of the run's head, without their escapes.
@@ -135,6 +135,19 @@ pub fn cut_point(text: [u8]) -> Size {
 fn after_escape(text: [u8], start: Size) -> Size {
   is_escape = start > 0 and text[start - 1] == '\\' and text[start] is 'n' | 'r' | 't' | 'x'
   start + Int(is_escape)
+}
+
+// If a run starts inside a %XX or a \uXXXX, returns where that ends. Base64 can't start until then,
+// but a hash may, as in LIKE '%9e107d…'.
+inline fn end_of_code(text: [u8], start: Size) -> Size? {
+  if start == 0 { return none }
+  (digits, end) = match text[start - 1..] {
+    ['%', ..] => (start, start + 2)
+    ['\\', 'u', ..] => (start + 1, start + 5)
+    else => return none
+  }
+
+  if end <= text.size and has_only(text[digits..end], hex_digits) { end } else { none }
 }
 
 // Returns the start of the first run that's long enough. A second spelling ends a run too.
@@ -329,6 +342,7 @@ fn is_mostly_zeros(digits: [u8]) -> Bool { 2 * digits.count(c => c == 'A') > dig
 fn base64_in_run(text: [u8], head: Span, characters: [u8]) -> Found? {
   claim if result is some(found) { found.lies_in(head.start, text.size) }
 
+  if end_of_code(text, head.start) is not none { return none }
   if not (looks_like_base64(characters) or escape.skip(text, head.end, "=", 2).width == 2) {
     return none
   }

@@ -348,3 +348,23 @@ test "escaping a text changes nothing about what's found in it" (
   plain = parts.map(part => part.text()).join(each("", "/", "\n", " "))
   expect marked(escaping.of(plain)) == escaping.of(marked(plain)).into_text_lossy()
 }
+
+test "base64 never starts inside a %XX or a \\uXXXX" (code: u8, escaping: Escaping) {
+  // These would be digits of the value.
+  if code is '+' | '/' { return }
+  digits = each(codec.hex([code]), codec.hex([code]).upper_ascii())
+  before = "base64{each("%", `\u00`, `\\u20`)}{digits}"
+  value = escaping.of(each(token, token[..16], "/9j/" + token, "k3v9x2m7".repeat(32) + "=="))
+  expect marked(concat([before, value])).bytes == concat([before, "base64<", value, ">"])
+  expect next("{before}{token[..14]}==", 0) is none
+}
+
+test "a % or a \\u with no code after it takes nothing from a value" {
+  expect marked("100%{token}") == "100%base64<{token}>"
+  expect marked("100%A{token}") == "100%base64<A{token}>"
+  expect marked("\\u002{token}") == "\\base64<u002{token}>"
+}
+
+test "a hash or an identifier after a % is still found whole" {
+  expect marked("%{md5}%{uuid}%{ulid}%") == "%hex<{md5}>%uuid<{uuid}>%ulid<{ulid}>%"
+}
