@@ -49,8 +49,22 @@ const object_id_size = 24
 // Some encoders add a whole group of padding. Any more is left as text.
 const max_padding = 4
 
-// As they are, escaped as in SQL or JSON, and escaped twice as in JSON inside SQL.
-const line_breaks = ["\n", "\r\n", `\n`, `\r\n`, `\\n`, `\\r\\n`]
+// As they are, escaped as in SQL or JSON, escaped twice as in JSON inside SQL, and as in a URL.
+const line_breaks = [
+  "\n",
+  "\r\n",
+  `\n`,
+  `\r\n`,
+  `\\n`,
+  `\\r\\n`,
+  "%0A",
+  "%0a",
+  "%0D%0A",
+  "%0d%0a",
+  "%0D%0a",
+  "%0d%0A",
+]
+
 const max_indent = 32
 
 pub data Found { start: Size, end: Size, layout: Layout }
@@ -150,7 +164,8 @@ inline fn end_of_code(text: [u8], start: Size) -> Size? {
   if end <= text.size and has_only(text[digits..end], hex_digits) { end } else { none }
 }
 
-// Returns the start of the first run that's long enough. A second spelling ends a run too.
+// Returns the start of the first run that's long enough. A second spelling ends a run too, and the
+// end of a line break such as %0A is no part of one.
 fn find_run(text: [u8], from: Size) -> Size? {
   proved require from <= text.size
   claim if result is some(start) { from <= start < text.size }
@@ -161,6 +176,11 @@ fn find_run(text: [u8], from: Size) -> Size? {
 
     clue = try find_clue(text, at)
     start = at + start_of_run(text[at..], clue - at)
+    if start > 0 and text[start - 1..] is ['%', '0', 'A' | 'a', ..] {
+      at = start + 2
+      continue
+    }
+
     run = Span.at(start).over(text, run_characters, min_run)
     if run.width == min_run { return start }
     at = max(run.end, at + 1)
@@ -377,11 +397,10 @@ inline fn stretch_at(text: [u8], start: Size, alphabet: Alphabet, digits: AsciiS
 
     // A line is judged whole, even if a second spelling ends the stretch inside it.
     line_end = escape.skip(text, longer.end, digits, text.size).end
-    follower = escape.first_character(text[line_end..])
     is_plain = line_end - line_start == longer.width - span.width
     unescaped: List<u8> = if is_plain { [] } else { escape.unescaped(text[line_start..line_end]) }
     line = if is_plain { text[line_start..line_end] } else { unescaped[..] }
-    if not is_next_line(width, line.size, line_break, follower) { break }
+    if not is_next_line(width, line.size, line_break, text[line_end..]) { break }
     if alphabet is not :hex and ends_in_identifier(line) { break }
     add_line(edit lines, width)
     (span, width) = (longer, longer.width - span.width)
@@ -397,20 +416,22 @@ inline fn stretch_at(text: [u8], start: Size, alphabet: Alphabet, digits: AsciiS
 // Returns the line break and the spaces after it, or nothing if there's no line break here.
 fn line_break_at(text: [u8], at: Size) -> [u8] {
   rest = text[at..]
-  if rest.first() is not some('\n' | '\r' | '\\') { return rest[..0] }
+  if rest.first() is not some('\n' | '\r' | '\\' | '%') { return rest[..0] }
   found = line_breaks.first_where(each => rest.starts_with(each)) else return rest[..0]
   rest[..rest.first_items(found.size + max_indent).skip(found.size, " ")]
 }
 
 // Tells a value's next line from the first field of the next row, by what follows its digits.
-fn is_next_line(last_width: Size, width: Size, line_break: [u8], follower: u8?) -> Bool {
+fn is_next_line(last_width: Size, width: Size, line_break: [u8], rest: [u8]) -> Bool {
   // Two short lines in a row are more likely a list of words.
   if width == 0 or max(last_width, width) < min_run { return false }
-  match follower {
+  match escape.first_character(rest) {
     none | some('\n' | '\r' | '\\' | '=' | '"' | '\'' | '<') => true
 
     // An escaped line break can't have ended a row, so these end the value's own field.
-    some('\t' | ',') => line_break.starts_with(`\`)
+    some('\t' | ',') => line_break.first() is some('\\' | '%')
+    some('&') => line_break.starts_with("%")
+    some('%') => line_break.starts_with("%") or not line_break_at(rest, 0).is_empty()
     else => false
   }
 }

@@ -117,7 +117,8 @@ test "a stretch goes on over any kind of line break" {
 }
 
 const plain_breaks: List<Text> = ["\n", "\r\n"]
-const escaped_breaks: List<Text> = [`\n`, `\r\n`, `\\n`, `\\r\\n`]
+const url_breaks: List<Text> = ["%0A", "%0a", "%0D%0A", "%0d%0a"]
+const escaped_breaks: List<Text> = url_breaks + [`\n`, `\r\n`, `\\n`, `\\r\\n`]
 
 test "a stretch goes on over 32 spaces of indentation, and no more" {
   (kind, line) = each(("base64", token), ("hex", md5))
@@ -147,7 +148,8 @@ test "a value's last line belongs to it only before what can end a value" {
   (kind, line) = each(("base64", token), ("hex", md5))
   line_break = each(plain_breaks + escaped_breaks)
   rest = "{line_break}{each("", "  ")}{line[..8]}"
-  endings = "\n\r\\\"'<" + if escaped_breaks.has(line_break) { "\t," } else { "" }
+  var endings = "\n\r\\\"'<" + if escaped_breaks.has(line_break) { "\t," } else { "" }
+  if url_breaks.has(line_break) { endings.add("&%") }
   for follower in u8(0)..128 {
     // These could be more of the value.
     if follower.is_letter() or follower.is_digit() or "+/-_=".has(follower) { continue }
@@ -323,6 +325,10 @@ const other_parts: List<Text> = [
   "\r\n",
   `\n`,
   `\\n`,
+  "%0A",
+  "%0d%0a",
+  "%2C",
+  "&",
   `\x`,
   "0x",
   "X'",
@@ -367,4 +373,12 @@ test "a % or a \\u with no code after it takes nothing from a value" {
 
 test "a hash or an identifier after a % is still found whole" {
   expect marked("%{md5}%{uuid}%{ulid}%") == "%hex<{md5}>%uuid<{uuid}>%ulid<{ulid}>%"
+}
+
+test "%0A ends a line, whatever breaks came before it" {
+  (line_break, other) = (each(url_breaks), each("\n", `\n`))
+  expect marked("{token}{other}{token}{line_break}{token}")
+    == "base64<{token}{other}{token}>{line_break}base64<{token}>"
+  expect marked("a{line_break}{ulid},{line_break}{md5}")
+    == "a{line_break}ulid<{ulid}>,{line_break}hex<{md5}>"
 }
