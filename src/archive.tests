@@ -1,7 +1,7 @@
 import codec
 import ./description { Alphabet }
 import ./report { Tally }
-import ./samples { Piece, dump_of, noise, uuid_for }
+import ./samples { Escaping, Piece, dump_of, noise, uuid_for }
 
 fn fill_from(source: [u8], edit at: Int, edit buffer: List<u8>, size: Size) {
   piece = source[at..].first_items(size - buffer.size)
@@ -115,14 +115,14 @@ test "wrapped fields come back from many blocks, and the report adds up" (
 }
 
 // A value that's sure to be found and worth converting, under up to three more layers of hex.
-data Field { kind: Alphabet, size: u8, seed: u8, outer_layers: u8 }
-data Wrapping { kind: Alphabet, text: Text, byte_count: Int }
+data Field { kind: Alphabet, size: u8, seed: u8, outer_layers: u8, escaping: Escaping }
+data Wrapping { kind: Alphabet, text: Text, byte_count: Int, escape_bytes: Int = 0 }
 
 // Returns each of a field's layers, from the inside out.
 fn Field.wrappings(self) -> List<Wrapping> {
   // These first bytes give base64 its capitals, and a digit that its alphabets don't share.
   bytes = concat([[0, 0, 0, 0, 0, 0, 0xff, 0xff, 0xff], noise(30 + @size % 48, @seed)])
-  (text, byte_count) = match @kind {
+  (plain, byte_count) = match @kind {
     :hex => (codec.hex(bytes), bytes.size)
     :base64 => (copy codec.base64_wrapped(bytes, 40, `\n`).trim_suffix(`\n`), bytes.size)
     :base64_url => (codec.base64_url(bytes), bytes.size)
@@ -130,7 +130,9 @@ fn Field.wrappings(self) -> List<Wrapping> {
     :ulid => ("01ARZ3NDEKTSV4RR{codec.hex(noise(5, @seed)).upper_ascii()}", 16)
   }
 
-  var layers: List<Wrapping> = [Wrapping { kind: @kind, text, byte_count }]
+  text = @escaping.of(plain).into_text_lossy()
+  escape_bytes = text.size - plain.size
+  var layers: List<Wrapping> = [Wrapping { kind: @kind, text, byte_count, escape_bytes }]
   for i in 0..@outer_layers % 4 {
     inner = layers[i].text
     layers.push(Wrapping { kind: :hex, text: codec.hex(inner), byte_count: inner.size })
@@ -149,14 +151,15 @@ test "each kind is charged with what was spent on it, over many blocks" (fields:
       tally.nested += Int(i < layers.size - 1)
       tally.text_bytes += layer.text.size
       tally.decoded_bytes += layer.byte_count
+      tally.escape_bytes += layer.escape_bytes
     }
 
     // The spaces make every block worth packing, and keep its end away from a value's lines.
-    dump.add("'{layers[layers.size - 1].text}'".pad_end(1500))
+    dump.add("'{layers[layers.size - 1].text}'".pad_end(2500))
   }
 
   var archive = List<u8>()
-  expect pack_into(dump, 3000, edit archive).by_alphabet == expected
+  expect pack_into(dump, 5000, edit archive).by_alphabet == expected
 }
 
 test "blocks end between values" {

@@ -185,6 +185,21 @@ test "the report, worked by hand" with scenarios {
   })
 }
 
+test "the report's line for escapes, worked by hand" with scenarios {
+  // Only the %2B, %2F and %3D in the value count.
+  row = "a%2Fb=q83vEjRWeJCrze8S%0D%0ANFZ4kA%2B%2FZm9vYmFyZm8%3D&c=d\n"
+  with_tool(() => {
+    report = run_command("pack -o archive", input: row.repeat(2)).stderr
+    expect report.lines()[7..12] == [
+      "dump                  118  100.0%",
+      "- wasted by wrapping   44   37.3%",
+      "of which escapes       12   10.2%",
+      "+ descriptions         35   29.7%",
+      "= unwrapped           109   92.4%",
+    ]
+  })
+}
+
 test "an empty dump has a report with no percentages, and comes back" with scenarios {
   with_tool(() => {
     result = run_command("pack -o archive")

@@ -7,6 +7,7 @@ pub data Tally {
   nested: Int = 0,  // how many of them were inside another stretch
   text_bytes: Int = 0,
   decoded_bytes: Int = 0,
+  escape_bytes: Int = 0,  // how much shorter their text would be without escapes
 }
 
 fn Tally.wasted(self) -> Int { @text_bytes - @decoded_bytes }
@@ -16,6 +17,7 @@ inline fn Tally.add(edit self, other: Tally) {
   @nested += other.nested
   @text_bytes += other.text_bytes
   @decoded_bytes += other.decoded_bytes
+  @escape_bytes += other.escape_bytes
 }
 
 spec fn Tally.is_sum(self, a: Tally, b: Tally) -> Bool {
@@ -23,6 +25,11 @@ spec fn Tally.is_sum(self, a: Tally, b: Tally) -> Bool {
     and @nested == a.nested + b.nested
     and @text_bytes == a.text_bytes + b.text_bytes
     and @decoded_bytes == a.decoded_bytes + b.decoded_bytes
+    and @escape_bytes == a.escape_bytes + b.escape_bytes
+}
+
+pub spec fn Tally.escapes_are_waste(self) -> Bool {
+  0 <= @escape_bytes <= @text_bytes - @decoded_bytes
 }
 
 pub data Report {
@@ -73,9 +80,10 @@ pub spec fn Report.exact_waste(self) -> Int {
   @by_alphabet.sum(tally => tally.text_bytes - tally.decoded_bytes)
 }
 
-// The printed totals make a true sum.
+// The printed totals make a true sum, and escapes are a part of the waste.
 pub spec fn Report.adds_up(self) -> Bool {
   @dump_bytes - @exact_waste() + @description_bytes == @unwrapped_bytes
+    and every kind: Alphabet { @tally(kind).escapes_are_waste() }
 }
 
 pub fn Report.text(self) -> Text {
@@ -92,9 +100,14 @@ pub fn Report.text(self) -> Text {
     kinds.push(row + @with_share(tally.wasted()))
   }
 
-  totals = [
+  var totals: List<List<Text>> = [
     @total_row("dump", @dump_bytes),
     @total_row("- wasted by wrapping", @wasted()),
+  ]
+
+  escapes = @by_alphabet.sum(tally => tally.escape_bytes)
+  if escapes > 0 { totals.push(@total_row("of which escapes", escapes)) }
+  totals += [
     @total_row("+ descriptions", @description_bytes),
     @total_row("= unwrapped", @unwrapped_bytes),
     @total_row("archive", @archive_bytes),

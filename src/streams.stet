@@ -152,11 +152,14 @@ fn Streams.add_layer(
 }
 
 fn tally_of(decoded: stretch.Decoded, text_size: Size, depth: Depth) -> Tally {
+  proved require decoded.is_valid()
+
   Tally {
     stretches: 1,
     nested: Int(depth > 0),
     text_bytes: text_size,
     decoded_bytes: decoded.bytes.size,
+    escape_bytes: text_size - decoded.description.layout.plain_size(),
   }
 }
 

@@ -7,6 +7,12 @@ spec data Entry { plain: List<u8>, home: Home, wrapped: Wrapped? = none }
 
 spec data Wrapped { decoded: stretch.Decoded, text: List<u8> }
 
+// How much longer the text is than its digits, padding and line breaks would be without escapes.
+spec fn Wrapped.escape_bytes(self) -> Int {
+  layout = @decoded.description.layout
+  if layout.is_valid() { @text.size - layout.plain_size() } else { 0 }
+}
+
 spec fn Entry.plain_in(self, home: Home) -> List<u8> {
   if @home == home { @plain } else { [] }
 }
@@ -74,6 +80,7 @@ spec fn is_total(tally: Tally, kind: Alphabet, entries: [Entry]) -> Bool {
     and tally.nested == of_kind.count(entry => entry.home != :text)
     and tally.text_bytes == of_kind.sum(entry => entry.wrapped?.text.size else 0)
     and tally.decoded_bytes == of_kind.sum(entry => entry.wrapped?.decoded.bytes.size else 0)
+    and tally.escape_bytes == of_kind.sum(entry => entry.wrapped?.escape_bytes() else 0)
 }
 
 spec fn is_counted(counts: Report, entries: [Entry]) -> Bool {
@@ -90,6 +97,7 @@ spec fn is_small(counts: Report, stretches: Int) -> Bool {
       and 0 <= tally.nested <= stretches
       and 0 <= tally.text_bytes <= stretches * matcher.max_input
       and 0 <= tally.decoded_bytes <= stretches * matcher.max_input
+      and tally.escapes_are_waste()
   }
 }
 
@@ -102,6 +110,7 @@ proof fn counts_one_more(before: Report, after: Report, entries: [Entry], entry:
         and now.nested == was.nested + Int(entry.home != :text)
         and now.text_bytes == was.text_bytes + wrapped.text.size
         and now.decoded_bytes == was.decoded_bytes + wrapped.decoded.bytes.size
+        and now.escape_bytes == was.escape_bytes + wrapped.escape_bytes()
     } else {
       now == was
     }
