@@ -12,9 +12,9 @@ part proofs/archive
 import crc
 import parallel
 import ./block { BlockSize }
+import ./boundary
 import ./damage { Damage }
 import ./report { Report }
-import ./scanner
 
 const magic = "UNWRAP"
 const header_size = 16
@@ -79,7 +79,7 @@ fn pack_all<E>(
   loop {
     invariant archive.is_sound() and not archive.has_ended() and checksum == archive.checksum()
     invariant sent.bytes == archive.bytes() and received.bytes == archive.dump() + carried
-    invariant carried.size < block_size
+    invariant carried.size < block_size + boundary.lookahead
     invariant counts.dump_bytes == archive.dump().size
       and counts.archive_bytes == sent.bytes.size
       and counts.adds_up()
@@ -119,13 +119,16 @@ fn cut_batch<E>(
   edit carried: List<u8>,
   edit received: ProofOnly<Received>,
 ) -> List<List<u8>> fails E {
-  proved require carried.size < block_size
+  proved require carried.size < block_size + boundary.lookahead
   claim if succeeds {
     (old received.bytes).is_prefix_of(received.bytes)
       and joined(result) + carried == old carried + received.bytes[old received.bytes.size..]
   }
 
-  claim if succeeds { result.size <= batch_size and carried.size < block_size }
+  claim if succeeds {
+    result.size <= batch_size and carried.size < block_size + boundary.lookahead
+  }
+
   claim if succeeds {
     every input in result { 0 < input.size <= block_size }
   }
@@ -135,9 +138,12 @@ fn cut_batch<E>(
   var batch = List<List<u8>>()
   while batch.size < batch_size {
     var input = carried.take()
-    receive(fill, edit input, block_size, edit received)
+    receive(fill, edit input, block_size + boundary.lookahead, edit received)
     if input.is_empty() { break }
-    if input.size == block_size { carried = input.split_off(scanner.cut_point(input)) }
+    if input.size >= block_size {
+      carried = input.split_off(boundary.cut_point(input, block_size))
+    }
+
     batch.push(input)
   }
 

@@ -1,7 +1,8 @@
 import codec
 import ./description { Alphabet }
 import ./report { Tally }
-import ./samples { Escaping, Piece, dump_of, noise, uuid_for }
+import ./samples { Escaping, Piece, dump_of, mixed_escapings, noise, uuid_for }
+import ./streams
 
 fn fill_from(source: [u8], edit at: Int, edit buffer: List<u8>, size: Size) {
   piece = source[at..].first_items(size - buffer.size)
@@ -184,6 +185,51 @@ test "a block doesn't end in the middle of an escaped line break" {
   archive = packed(dump, each(1010..1018))
   expect archive.contains(picture.last_items(100))
   expect restored(archive) == dump.bytes
+}
+
+// The bytes that a dump's blocks unwrap to, one after another.
+fn values_in_blocks(dump: [u8], block_size: BlockSize) -> List<u8> {
+  archive = packed(dump, block_size)
+  expect restored(archive) == dump
+  var values = List<u8>(), frames = archive[magic.size + 1..], rest = dump
+  while not frames.is_empty() {
+    size = Int(frames.load_le32(0))
+    separated = streams.split(rest[..size]).streams
+    values += separated.long_values + separated.short_values
+    rest = rest[size..]
+    frames = frames[header_size + Int(frames.load_le32(4))..]
+  }
+
+  values
+}
+
+// Its base64 starts with a slash, is a third symbols, and ends in ==.
+fn bright_picture(size: Size) -> List<u8> {
+  var picture = noise(3 * size + 1)
+  for i, edit byte in picture {
+    if i % 9 < 3 { byte = [u8(0xff), 0xef, 0xfe][i % 9] }
+  }
+
+  picture
+}
+
+test "an escaped value keeps its groups, wherever in it a block would end" {
+  picture = bright_picture(40)
+  lines = codec.base64_wrapped(picture, 56, each("", "%0A", "%0d%0a", `\\n`))
+  value = each(mixed_escapings).of(lines)
+  dump = concat([" ".repeat(600), each("", "%2C", "%3D", `\u0022`), value])
+  for block_size in 600..=dump.size { expect values_in_blocks(dump, block_size) == picture }
+}
+
+test "so does one that's longer than a block" {
+  picture = bright_picture(1000)
+  dump = concat(["base64%2C", each(mixed_escapings).of(codec.base64(picture))])
+  expect values_in_blocks(dump, each(3000..3020)) == picture
+}
+
+test "what only starts like an escape doesn't move a block's end" {
+  text = "{" ".repeat(20)}q83vEjRWeJCrze8SNFZ{each("%zz", "&amp;")}"
+  expect boundary.cut_point(text, 40) == 40
 }
 
 // Backups outlive releases, so this archive has to stay readable. It has every part of the format.

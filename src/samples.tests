@@ -63,6 +63,13 @@ pub const equals_signs: List<Text> = [
 // Picks one spelling from each of those lists.
 pub data Escaping { plus: u8, slash: u8, equals: u8 }
 
+// Between them, these have an escape of every shape.
+pub const mixed_escapings = [
+  Escaping { plus: 0, slash: 1, equals: 1 },
+  Escaping { plus: 3, slash: 2, equals: 7 },
+  Escaping { plus: 8, slash: 7, equals: 5 },
+]
+
 pub fn Escaping.of(self, plain: [u8]) -> List<u8> {
   plain
     .replace("+", pluses[@plus % pluses.size])

@@ -19,7 +19,7 @@ inline fn is_run_character(c: u8) -> Bool {
 
 inline fn is_escape_punctuation(c: u8) -> Bool { c is '\\' | '%' | '&' | '#' | ';' }
 
-const run_characters = ascii_set_where(c => is_run_character(c))
+pub const run_characters = ascii_set_where(c => is_run_character(c))
 const run_or_escape_bytes = ascii_set_where(c => is_run_character(c) or is_escape_punctuation(c))
 const hex_digits = ascii_set("0123456789abcdefABCDEF")
 const decimal_digits = ascii_set("0123456789")
@@ -122,29 +122,6 @@ inline fn place_in(text: [u8], head: Span, index: Size) -> Size {
   escape.skip(text, head.start, run_characters, index).end
 }
 
-// Says where to end a block, given the most text that it could hold. A cut inside a group of digits
-// would shift every byte after it, which hides both inner layers and repeats.
-pub fn cut_point(text: [u8]) -> Size {
-  require 0 < text.size <= matcher.max_input
-
-  claim never panics
-  claim terminates
-  claim text.size / 2 < result <= text.size
-
-  var run_start = text.size
-  while run_start > 0 and is_run_character(text[run_start - 1]) { run_start -= 1 }
-
-  // An escape such as \n goes into the next block whole, or its letter would pass for a digit.
-  before_escape = run_start - Int(text[..run_start].ends_with(`\`))
-  if before_escape > text.size / 2 { return before_escape }
-
-  // The last run is too long to leave for the next block. Cutting a multiple of 4^4 digits from
-  // its start keeps the groups whole in four layers, if each starts where the one around it does.
-  found = next(text, run_start) else return text.size
-  cut = text.size - (text.size - found.start).floor_mod(256)
-  if cut > text.size / 2 { cut } else { text.size }
-}
-
 // The letter of an escape such as \n isn't part of the run that follows it.
 fn after_escape(text: [u8], start: Size) -> Size {
   is_escape = start > 0 and text[start - 1] == '\\' and text[start] is 'n' | 'r' | 't' | 'x'
@@ -153,7 +130,7 @@ fn after_escape(text: [u8], start: Size) -> Size {
 
 // If a run starts inside a %XX or a \uXXXX, returns where that ends. Base64 can't start until then,
 // but a hash may, as in LIKE '%9e107d…'.
-inline fn end_of_code(text: [u8], start: Size) -> Size? {
+pub inline fn end_of_code(text: [u8], start: Size) -> Size? {
   if start == 0 { return none }
   (digits, end) = match text[start - 1..] {
     ['%', ..] => (start, start + 2)
@@ -188,7 +165,7 @@ fn find_run(text: [u8], from: Size) -> Size? {
 }
 
 // Goes back from `end`, which may be inside an escape. If that's an =, the run starts after it.
-inline fn start_of_run(text: [u8], end: Size) -> Size {
+pub inline fn start_of_run(text: [u8], end: Size) -> Size {
   proved require end <= text.size
   claim result <= text.size
 
