@@ -227,6 +227,21 @@ test "so does one that's longer than a block" {
   expect values_in_blocks(dump, each(3000..3020)) == picture
 }
 
+test "so does one in an inner layer" {
+  picture = bright_picture(2500)
+  escaping = each(mixed_escapings)
+  var dump = escaping.of(codec.base64(picture))
+  for layer in each("hex", "base64", "escaped", "base64 hex", "hex escaped hex").words() {
+    dump = match layer {
+      "hex" => codec.hex(dump).into_bytes()
+      "base64" => codec.base64(dump).into_bytes()
+      else => escaping.of(codec.base64(dump))
+    }
+  }
+
+  expect values_in_blocks(dump, dump.size * 2 / 3 + each(0, 1, 300, 601)) == picture
+}
+
 test "what only starts like an escape doesn't move a block's end" {
   text = "{" ".repeat(20)}q83vEjRWeJCrze8SNFZ{each("%zz", "&amp;")}"
   expect boundary.cut_point(text, 40) == 40
