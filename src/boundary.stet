@@ -1,9 +1,11 @@
 // Chooses where a block ends. A cut inside a group of digits would shift every byte after it, which
 // hides both inner layers and repeats.
+import ./base64
+import ./description { Alphabet }
 import ./escape
+import ./hex
 import ./matcher
 import ./scanner { run_characters }
-import ./stretch
 
 // It takes this many more bytes to tell whether a block's last byte starts an escape.
 pub const lookahead = escape.max_size - 1
@@ -19,7 +21,7 @@ type Step = Int where 4 <= it <= whole_groups
 const max_cuts = 256
 
 // Says where to end a block of at most `limit` bytes, given those and the next few.
-pub fn cut_point(text: [u8], limit: Size) -> Size {
+pub simd fn cut_point(text: [u8], limit: Size) -> Size {
   require 0 < limit <= text.size <= matcher.max_input
 
   claim never panics except ["deep recursion"]
@@ -49,37 +51,53 @@ fn cuts_in_run(text: [u8], run_start: Size, step: Step) -> List<Size> {
   claim every cut in result { cut <= text.size }
 
   found = scanner.next(text, run_start) else return []
-  var widths = inner_widths(text, found, step)
-  if widths.is_empty() {
-    width = escape.skip(text, found.start, run_characters, text.size).width
-    if step < whole_groups and width == text.size - found.start { return [] }
+  value = text[found.start..]
+  width = found.layout.digits + escape.skip(text, found.end, run_characters, text.size).width
+  is_plain = width == value.size
+  var widths = if is_plain {
+    inner_widths(value, found.layout.alphabet, step)
+  } else {
+    inner_widths(escape.unescaped(value), found.layout.alphabet, step)
+  }
+
+  if widths.is_empty() and (step == whole_groups or not is_plain) {
     for steps in max(width / step - max_cuts, 0)..=width / step { widths.push(steps * step) }
   }
 
   var cuts = List<Size>(), at = found.start, passed = 0
-  for width in widths {
-    at = escape.skip(text, at, run_characters, width - passed).end
-    passed = width
+  for next in widths {
+    at = if is_plain {
+      found.start + next
+    } else {
+      escape.skip(text, at, run_characters, next - passed).end
+    }
+
+    passed = next
     cuts.push(at)
   }
 
   cuts
 }
 
-// Returns the numbers of a value's digits after which the layer inside it can be cut too.
-fn inner_widths(text: [u8], found: scanner.Found, step: Step) -> List<Size> {
-  proved require found.start <= text.size <= matcher.max_input
+// Returns the numbers of digits after which the layer inside them can be cut too. They're decoded
+// without the usual check, for speed, since a wrong guess here can only cost space.
+simd fn inner_widths(digits: [u8], alphabet: Alphabet, step: Step) -> List<Size> {
+  proved require digits.size <= matcher.max_input
   decreases 2 * step
 
   inner_step = Step.of(step / 4) else return []
-  bytes = stretch.decode(text[found.start..], found.layout)?.bytes else return []
+  is_hex = alphabet is :hex
+  var bytes = List.filled(if is_hex { digits.size / 2 } else { digits.size * 6 / 8 }, u8(0))
+  if is_hex {
+    _ = hex.decode(digits, edit bytes)
+  } else if base64.decode(digits, alphabet is :base64_url, edit bytes) is none {
+    return []
+  }
+
   inner = bytes[..between_characters(bytes, max(bytes.size - lookahead, 0))]
   cuts = cuts_in_run(inner, scanner.start_of_run(inner, inner.size), inner_step)
-  match found.layout.alphabet {
-    :hex => cuts.map(cut => 2 * cut)
-    :base64 | :base64_url => cuts.filter(cut => cut % 3 == 0).map(cut => cut / 3 * 4)
-    :uuid | :ulid => []
-  }
+  if is_hex { return cuts.map(cut => 2 * cut) }
+  cuts.filter(cut => cut % 3 == 0).map(cut => cut / 3 * 4)
 }
 
 // Moves a place that's inside an escape back to its start.

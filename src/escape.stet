@@ -200,12 +200,21 @@ fn splits_backslashes(text: [u8], start: Size) -> Bool {
   (start - last_other) % 2 == 0
 }
 
-data Escape { symbol: Symbol, spelling: Spelling }
+pub data Escape { symbol: Symbol, spelling: Spelling }
 
 fn Escape.size(self) -> Size { @spelling.of(@symbol).size }
 
-// Returns the escape that `text` starts with.
-fn starting(text: [u8]) -> Escape? {
+// Returns the escape that `text` starts with. This is asked at every line's end, so it's quick to
+// say no.
+pub inline fn starting(text: [u8]) -> Escape? {
+  if text is ['\\' | '%' | '&', '\\' | '/' | 'u' | '2' | '3' | '#', ..] {
+    listed_escape(text)
+  } else {
+    none
+  }
+}
+
+fn listed_escape(text: [u8]) -> Escape? {
   claim if result is some(found) {
     found.size() > 1 and text.starts_with(found.spelling.of(found.symbol))
   }

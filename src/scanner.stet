@@ -29,6 +29,7 @@ const ulid_digits = ascii_set_where(c => identifier.ulid_digits.bytes.has(c.lowe
 
 // These divide a run into words, as in a path or in user_5f3a….
 const separators = ascii_set("/-_")
+const word_characters = ascii_set_where(c => not separators.has(c))
 
 // How Postgres and SQLite begin a blob. MySQL's 0x is different, in being a part of the run.
 const hex_marks = [`\x`, "X'", "x'"]
@@ -72,7 +73,7 @@ pub data Found { start: Size, end: Size, layout: Layout }
 spec fn Found.lies_in(self, from: Int, to: Int) -> Bool { from <= @start < @end <= to }
 
 // Returns the first stretch that starts at `from` or later.
-pub fn next(text: [u8], from: Size) -> Found? {
+pub simd fn next(text: [u8], from: Size) -> Found? {
   require from <= text.size <= matcher.max_input
 
   claim never panics
@@ -83,16 +84,16 @@ pub fn next(text: [u8], from: Size) -> Found? {
   loop {
     decreases text.size - at
 
-    start = after_escape(text, try find_run(text, at))
-    head = Span.at(start).over(text, run_characters, head_size)
+    head = try find_run(text, at)
+    written = text[head.start..head.end]
     found = if head.spellings.are_plain() {
-      stretch_in_run(text, head, text[start..head.end])
+      stretch_in_run(text, head, written)
     } else {
-      stretch_in_run(text, head, escape.unescaped(text[start..head.end]))
+      stretch_in_run(text, head, escape.unescaped(written))
     }
 
     if found is not none { return found }
-    at = end_of_code(text, start) else next_head(text, head)
+    at = end_of_code(text, head.start) else next_head(text, head)
   }
 }
 
@@ -124,7 +125,7 @@ inline fn place_in(text: [u8], head: Span, index: Size) -> Size {
 
 // The letter of an escape such as \n isn't part of the run that follows it.
 fn after_escape(text: [u8], start: Size) -> Size {
-  is_escape = start > 0 and text[start - 1] == '\\' and text[start] is 'n' | 'r' | 't' | 'x'
+  is_escape = start > 0 and text[start - 1..] is ['\\', 'n' | 'r' | 't' | 'x', ..]
   start + Int(is_escape)
 }
 
@@ -141,11 +142,11 @@ pub inline fn end_of_code(text: [u8], start: Size) -> Size? {
   if end <= text.size and has_only(text[digits..end], hex_digits) { end } else { none }
 }
 
-// Returns the start of the first run that's long enough. A second spelling ends a run too, and the
+// Returns the head of the first run that's long enough. A second spelling ends a run too, and the
 // end of a line break such as %0A is no part of one.
-fn find_run(text: [u8], from: Size) -> Size? {
+inline fn find_run(text: [u8], from: Size) -> Span? {
   proved require from <= text.size
-  claim if result is some(start) { from <= start < text.size }
+  claim if result is some(head) { from <= head.start and head.width > 0 and head.lies_in(text) }
 
   var at = from
   loop {
@@ -158,9 +159,9 @@ fn find_run(text: [u8], from: Size) -> Size? {
       continue
     }
 
-    run = Span.at(start).over(text, run_characters, min_run)
-    if run.width == min_run { return start }
-    at = max(run.end, at + 1)
+    head = Span.at(after_escape(text, start)).over(text, run_characters, head_size)
+    if head.start - start + head.width >= min_run { return head }
+    at = max(head.end, at + 1)
   }
 }
 
@@ -173,7 +174,13 @@ pub inline fn start_of_run(text: [u8], end: Size) -> Size {
   loop {
     decreases start
 
-    while start > 0 and is_run_character(text[start - 1]) { start -= 1 }
+    while start > 0 and is_run_character(text[start - 1]) {
+      start -= 1
+      if start >= 32 {
+        start -= (~run_characters_at(text, start - 32)).leading_zeros()
+      }
+    }
+
     if start == 0 or not is_escape_punctuation(text[start - 1]) { return start }
     placed = escape.around(text, start - 1) else return start
     if not is_run_character(placed.character) { return placed.end }
@@ -183,11 +190,11 @@ pub inline fn start_of_run(text: [u8], end: Size) -> Size {
 
 // Finds `min_run` run characters in a row, or what may be a part of an escaped + or /. It looks at
 // 64 bytes at a time, with a bit for each.
-simd fn find_clue(text: [u8], from: Size) -> Size? {
+inline fn find_clue(text: [u8], from: Size) -> Size? {
   claim if result is some(clue) { from <= clue < text.size }
 
   var at = from
-  while at + 66 <= text.size {
+  while at + 65 <= text.size {
     var clues = u64(run_characters_at(text, at)) | (u64(run_characters_at(text, at + 32)) << 32)
     for doubling in [1, 2, 4, min_run / 2] { clues &= clues >> doubling }
     clues |= u64(escape_clues_at(text, at)) | (u64(escape_clues_at(text, at + 32)) << 32)
@@ -197,34 +204,27 @@ simd fn find_clue(text: [u8], from: Size) -> Size? {
 
   start = try find_run_of(text, at, run_or_escape_bytes)
   plain_run = find_run_of(text, start, run_characters)
-  for clue in start..(plain_run else (text.size - 2)) {
-    if is_escape_clue(text[clue], text[clue + 1], text[clue + 2]) { return clue }
+  for clue in start..(plain_run else (text.size - 1)) {
+    if is_escape_clue(text[clue], text[clue + 1]) { return clue }
   }
 
   plain_run
 }
 
 inline fn escape_clues_at(text: [u8], at: Size) -> u32 {
-  require at + 34 <= text.size
+  require at + 33 <= text.size
 
   var found: u32 = 0
   for k in 0..32 {
-    found |= if is_escape_clue(text[at + k], text[at + k + 1], text[at + k + 2]) {
-      u32(1) << k
-    } else {
-      0
-    }
+    found |= if is_escape_clue(text[at + k], text[at + k + 1]) { u32(1) << k } else { 0 }
   }
 
   found
 }
 
-// Every escaped + or / has one of these in it, and little else does.
-inline fn is_escape_clue(a: u8, b: u8, c: u8) -> Bool {
-  is_code = (b == '2') & (((c | 0x20) == 'b') | ((c | 0x20) == 'f'))
-  (((a == '%') | (a == '0') | (a == 'x')) & is_code)
-    | ((a == '\\') & (b == '/'))
-    | ((a == '&') & (b == '#') & (c == '4'))
+// Every escaped + or / has \/, #4, or 2B or 2F in either case. Setting two bits makes those all f.
+inline fn is_escape_clue(a: u8, b: u8) -> Bool {
+  ((a == '\\') & (b == '/')) | ((a == '#') & (b == '4')) | ((a == '2') & ((b | 0x24) == 'f'))
 }
 
 inline fn run_characters_at(text: [u8], at: Size) -> u32 {
@@ -271,14 +271,18 @@ fn is_uuid(text: [u8]) -> Bool {
 }
 
 // A ULID has no dashes to know it by, so it has to be a whole word.
-fn ulid_in_run(text: [u8]) -> Found? {
+inline fn ulid_in_run(text: [u8]) -> Found? {
   claim if result is some(found) { found.lies_in(0, text.size) }
 
-  for start in 0..=text.size - identifier.ulid_size {
+  last_start = text.size - identifier.ulid_size
+  var start = 0
+  while start <= last_start {
     end = start + identifier.ulid_size
     if is_word(text, start, end) and looks_like_ulid(text[start..end]) {
       return Found { start, end, layout: Layout { alphabet: :ulid, digits: identifier.ulid_size } }
     }
+
+    start = text[..last_start].skip(start, word_characters) + 1
   }
 
   none
@@ -344,9 +348,12 @@ fn base64_in_run(text: [u8], head: Span, characters: [u8]) -> Found? {
     return none
   }
 
-  standard = stretch_at(text, head.start, :base64, base64_digits)
-  url_safe = stretch_at(text, head.start, :base64_url, base64_url_digits)
-  longest = if url_safe.end > standard.end { url_safe } else { standard }
+  var longest = stretch_at(text, head.start, :base64, base64_digits)
+  if longest.layout.padding == 0 {
+    url_safe = stretch_at(text, head.start, :base64_url, base64_url_digits)
+    if url_safe.end > longest.end { longest = url_safe }
+  }
+
   layout = longest.layout
   if layout.digits + layout.padding >= min_run { longest } else { none }
 }
@@ -371,14 +378,21 @@ inline fn stretch_at(text: [u8], start: Size, alphabet: Alphabet, digits: AsciiS
     line_start = span.end + line_break.size
     longer = Span { ..span, end: line_start }.over(text, digits, text.size)
     if longer.width == span.width { break }
+    is_next = if longer.spellings.are_plain() and escape.starting(text[longer.end..]) is none {
+      is_next_line(alphabet, width, line_break, text[line_start..longer.end], text[longer.end..])
+    } else {
+      // A line is judged whole, even if a second spelling ends the stretch inside it.
+      end = escape.skip(text, longer.end, digits, text.size).end
+      is_next_line(
+        alphabet,
+        width,
+        line_break,
+        escape.unescaped(text[line_start..end]),
+        text[end..],
+      )
+    }
 
-    // A line is judged whole, even if a second spelling ends the stretch inside it.
-    line_end = escape.skip(text, longer.end, digits, text.size).end
-    is_plain = line_end - line_start == longer.width - span.width
-    unescaped: List<u8> = if is_plain { [] } else { escape.unescaped(text[line_start..line_end]) }
-    line = if is_plain { text[line_start..line_end] } else { unescaped[..] }
-    if not is_next_line(width, line.size, line_break, text[line_end..]) { break }
-    if alphabet is not :hex and ends_in_identifier(line) { break }
+    if not is_next { break }
     add_line(edit lines, width)
     (span, width) = (longer, longer.width - span.width)
   }
@@ -399,9 +413,16 @@ fn line_break_at(text: [u8], at: Size) -> [u8] {
 }
 
 // Tells a value's next line from the first field of the next row, by what follows its digits.
-fn is_next_line(last_width: Size, width: Size, line_break: [u8], rest: [u8]) -> Bool {
+inline fn is_next_line(
+  alphabet: Alphabet,
+  last_width: Size,
+  line_break: [u8],
+  line: [u8],
+  rest: [u8],
+) -> Bool {
   // Two short lines in a row are more likely a list of words.
-  if width == 0 or max(last_width, width) < min_run { return false }
+  if max(last_width, line.size) < min_run { return false }
+  if alphabet is not :hex and ends_in_identifier(line) { return false }
   match escape.first_character(rest) {
     none | some('\n' | '\r' | '\\' | '=' | '"' | '\'' | '<') => true
 
@@ -425,7 +446,7 @@ fn ends_in_identifier(line: [u8]) -> Bool {
   is_candidate and not is_mostly_zeros(tail) and not tail.starts_with(tail[4..])
 }
 
-fn add_line(edit lines: List<LineRun>, width: Size) {
+inline fn add_line(edit lines: List<LineRun>, width: Size) {
   if edit lines.last() is some(run) and run.width == width {
     run.count += 1
   } else {

@@ -29,13 +29,13 @@ test "the vector search agrees with a plain one" (runs: List<(u8, u8)>) {
     text[start..start + 16].all(c => c.is_letter() or c.is_digit() or "+/-_".bytes.has(c))
   })
 
-  expect find_run(text, 0) == plain.find(true)
+  expect find_run(text, 0)?.start == plain.find(true)
 }
 
 test "the shortest run is found at any offset, and a shorter one isn't" {
   for offset in 0..130 {
     (before, after) = (" ".repeat(offset), " ".repeat(130 - offset))
-    expect find_run("{before}{md5[..16]}{after}", 0) == offset
+    expect find_run("{before}{md5[..16]}{after}", 0)?.start == offset
     expect find_run("{before}{md5[..15]}{after}", 0) is none
   }
 }
