@@ -48,7 +48,7 @@ pub simd fn cut_point(text: [u8], limit: Size) -> Size {
 fn cuts_in_run(text: [u8], run_start: Size, step: Step) -> List<Size> {
   proved require run_start <= text.size <= matcher.max_input
   decreases 2 * step + 1
-  claim every cut in result { cut <= text.size }
+  claim result.is_sorted() and every cut in result { cut <= text.size }
 
   found = scanner.next(text, run_start) else return []
   value = text[found.start..]
@@ -61,17 +61,16 @@ fn cuts_in_run(text: [u8], run_start: Size, step: Step) -> List<Size> {
   }
 
   if widths.is_empty() and (step == whole_groups or not is_plain) {
-    for steps in max(width / step - max_cuts, 0)..=width / step { widths.push(steps * step) }
+    widths = last_multiples(step, width)
   }
+
+  if is_plain { return widths.map(each => found.start + each) }
 
   var cuts = List<Size>(), at = found.start, passed = 0
   for next in widths {
-    at = if is_plain {
-      found.start + next
-    } else {
-      escape.skip(text, at, run_characters, next - passed).end
-    }
+    invariant cuts.is_sorted() and every cut in cuts { cut <= at }
 
+    at += escape.place_of(text[at..], next - passed)
     passed = next
     cuts.push(at)
   }
@@ -79,11 +78,19 @@ fn cuts_in_run(text: [u8], run_start: Size, step: Step) -> List<Size> {
   cuts
 }
 
+fn last_multiples(step: Step, limit: Size) -> List<Size> {
+  claim result.is_sorted() and every multiple in result { multiple <= limit }
+
+  first = max(limit / step - max_cuts, 0)
+  List.filled_by(limit / step - first + 1, i => (first + i) * step)
+}
+
 // Returns the numbers of digits after which the layer inside them can be cut too. They're decoded
 // without the usual check, for speed, since a wrong guess here can only cost space.
 simd fn inner_widths(digits: [u8], alphabet: Alphabet, step: Step) -> List<Size> {
   proved require digits.size <= matcher.max_input
   decreases 2 * step
+  claim result.is_sorted() and every width in result { width <= digits.size }
 
   inner_step = Step.of(step / 4) else return []
   is_hex = alphabet is :hex

@@ -23,7 +23,6 @@ pub table Spelling  | plus: Str | slash: Str | equals: Str {
 }
 
 pub const max_size = 7
-const first_bytes = ascii_set(`\%&`)
 
 fn Symbol.of(character: u8) -> Symbol? {
   match character {
@@ -80,20 +79,53 @@ pub fn Spellings.escaped(self, plain: [u8]) -> List<u8> {
   text
 }
 
+// The characters that a text stands for.
+pub spec fn characters_of(text: [u8]) -> List<u8> {
+  decreases text.size
+  claim result.size <= text.size and result.is_empty() == text.is_empty()
+
+  first = first_character(text) else return []
+  [first] + characters_of(text[first_size(text)..])
+}
+
 // Replaces each escape with its character, however it's spelled.
 pub fn unescaped(text: [u8]) -> List<u8> {
-  var plain = List<u8>(), rest = text
+  claim result == characters_of(text)
+
+  var plain = List<u8>(), at: Size = 0
   plain.reserve_exact(text.size)
-  while rest.find_in(first_bytes) is some(at) {
-    plain.extend(rest[..at])
-    found = starting(rest[at..])
-    plain.push(found?.symbol.character else rest[at])
-    rest = rest[at + (found?.size() else 1)..]
+  while at < text.size {
+    invariant at <= text.size and plain + characters_of(text[at..]) == characters_of(text)
+
+    found = starting(text[at..])
+    plain.push(found?.symbol.character else text[at])
+    at += found?.size() else 1
   }
 
-  plain.extend(rest)
   plain
 }
+
+// Returns where one of a text's characters starts.
+pub fn place_of(text: [u8], index: Size) -> Size {
+  claim min(index, text.size) <= result <= text.size
+  claim if index <= characters_of(text).size {
+    characters_of(text[result..]) == characters_of(text)[index..]
+  }
+
+  var at: Size = 0, passed: Size = 0
+  while passed < index and at < text.size {
+    invariant passed <= at <= text.size and passed <= index
+    invariant passed <= characters_of(text).size
+      and characters_of(text[at..]) == characters_of(text)[passed..]
+
+    at += first_size(text[at..])
+    passed += 1
+  }
+
+  at
+}
+
+inline fn first_size(text: [u8]) -> Size { starting(text)?.size() else 1 }
 
 // Returns the character that `text` starts with, however it's spelled.
 pub inline fn first_character(text: [u8]) -> u8? {
@@ -112,13 +144,14 @@ pub inline fn Span.over(self, text: [u8], set: AsciiSet, limit: Size) -> Span {
   proved require @lies_in(text)
   claim result.start == @start and result.lies_in(text)
   claim 0 <= result.width - @width <= min(limit, result.end - @end)
-
-  count = text[@end..].first_items(limit).skip(0, set)
-  if @spellings.are_plain() and starting(text[@end + count..]) is none {
-    return Span { ..self, end: @end + count, width: @width + count }
+  claim if @spellings.are_plain() {
+    @end + text[@end..].first_items(limit).skip(0, set) <= result.end
   }
 
-  @over_escapes(text, set, limit)
+  count = @spellings.plain_count(text[@end..].first_items(limit), set)
+  longer = Span { ..self, end: @end + count, width: @width + count }
+  if starting(text[longer.end..]) is none { return longer }
+  longer.over_escapes(text, set, limit - count)
 }
 
 fn Span.over_escapes(self, text: [u8], set: AsciiSet, limit: Size) -> Span {
@@ -126,29 +159,32 @@ fn Span.over_escapes(self, text: [u8], set: AsciiSet, limit: Size) -> Span {
   claim result.start == @start and result.lies_in(text)
   claim 0 <= result.width - @width <= min(limit, result.end - @end)
 
-  var end = @end, left = limit, spellings = @spellings, plain = spellings.plain_part(set)
-  loop {
-    count = text[end..].first_items(left).skip(0, plain)
-    end += count
-    left -= count
-    found = starting(text[end..]) else break
-    if left == 0 { break }
-    if not set.has(found.symbol.character) { break }
-    if spellings.of(found.symbol) != found.spelling {
+  var end = @end, left = limit, spellings = @spellings
+  while left > 0 and starting(text[end..]) is some(found) and set.has(found.symbol.character) {
+    earlier = spellings.of(found.symbol)
+    if earlier != found.spelling {
       // A plain symbol isn't noted as it goes by, so a symbol's first escape has to look back.
-      if spellings.of(found.symbol) != :plain or text[@start..end].has(found.symbol.character) {
-        break
-      }
-
+      if earlier != :plain or text[@start..end].has(found.symbol.character) { break }
       spellings.of(found.symbol) = found.spelling
-      plain = spellings.plain_part(set)
     }
 
-    end += found.size()
-    left -= 1
+    count = spellings.plain_count(text[end + found.size()..].first_items(left - 1), set)
+    end += found.size() + count
+    left -= 1 + count
   }
 
-  Span { start: @start, end, width: @width + limit - left, spellings }
+  Span { start: @start, end, width: @width + (limit - left), spellings }
+}
+
+// Counts the characters of a set that `text` starts with, up to a symbol that should be escaped.
+inline fn Spellings.plain_count(self, text: [u8], set: AsciiSet) -> Size {
+  var count = text.skip(0, set)
+  if @are_plain() { return count }
+  for symbol in Symbol.all {
+    if @of(symbol) != :plain { count = text[..count].find_or_end(symbol.character) }
+  }
+
+  count
 }
 
 pub data Skipped { end: Size, width: Size }
@@ -165,16 +201,6 @@ pub inline fn skip(text: [u8], start: Size, set: AsciiSet, limit: Size) -> Skipp
     end = span.end
     width += span.width
   }
-}
-
-// The characters of a set that aren't escaped.
-inline fn Spellings.plain_part(self, set: AsciiSet) -> AsciiSet {
-  var plain = set
-  for symbol in Symbol.all {
-    if @of(symbol) != :plain { plain = plain.without([symbol.character]) }
-  }
-
-  plain
 }
 
 pub data Placed { start: Size, end: Size, character: u8 }
@@ -207,6 +233,12 @@ fn Escape.size(self) -> Size { @spelling.of(@symbol).size }
 // Returns the escape that `text` starts with. This is asked at every line's end, so it's quick to
 // say no.
 pub inline fn starting(text: [u8]) -> Escape? {
+  // Every listed escape is known, and nothing else is.
+  claim every listed: Escape {
+    (result == listed)
+      == (listed.size() > 1 and text.starts_with(listed.spelling.of(listed.symbol)))
+  }
+
   if text is ['\\' | '%' | '&', '\\' | '/' | 'u' | '2' | '3' | '#', ..] {
     listed_escape(text)
   } else {

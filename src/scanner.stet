@@ -104,6 +104,12 @@ inline fn next_head(text: [u8], head: Span) -> Size {
 // `characters` are those of the run's head, without their escapes.
 fn stretch_in_run(text: [u8], head: Span, characters: [u8]) -> Found? {
   proved require head.lies_in(text) and text.size <= matcher.max_input
+  proved require if head.spellings.are_plain() {
+    characters == text[head.start..head.end]
+  } else {
+    characters == escape.characters_of(text[head.start..head.end])
+  }
+
   claim if result is some(found) { found.lies_in(head.start, text.size) }
 
   uuid = uuid_in_run(characters)
@@ -114,13 +120,13 @@ fn stretch_in_run(text: [u8], head: Span, characters: [u8]) -> Found? {
 
   found = take id else return base64_in_run(text, head, characters)
   start = place_in(text, head, found.start)
-  Found { start, end: start + found.layout.digits, layout: found.layout }
+  Found { start, end: start + found.end - found.start, layout: found.layout }
 }
 
 // Returns where one of a head's characters starts in the text.
 inline fn place_in(text: [u8], head: Span, index: Size) -> Size {
   if head.spellings.are_plain() { return head.start + index }
-  escape.skip(text, head.start, run_characters, index).end
+  head.start + escape.place_of(text[head.start..head.end], index)
 }
 
 // The letter of an escape such as \n isn't part of the run that follows it.
@@ -302,7 +308,7 @@ inline fn has_only(word: [u8], digits: AsciiSet) -> Bool { word.skip(0, digits) 
 
 // Returns where hex starts. It may be only part of its run, as in 0x5f3a…, user_5f3a… or a path.
 fn hex_in_run(head: [u8], before_run: [u8]) -> Size? {
-  claim if result is some(start) { start + min_run <= head.size }
+  claim if result is some(start) { start < head.size and hex_digits.has(head[start]) }
 
   var end = 0
   while find_run_of(head, end, hex_digits) is some(start) {
@@ -341,6 +347,7 @@ fn is_word(run: [u8], start: Size, end: Size) -> Bool {
 fn is_mostly_zeros(digits: [u8]) -> Bool { 2 * digits.count(c => c == 'A') > digits.size }
 
 fn base64_in_run(text: [u8], head: Span, characters: [u8]) -> Found? {
+  proved require head.lies_in(text) and text.size <= matcher.max_input
   claim if result is some(found) { found.lies_in(head.start, text.size) }
 
   if end_of_code(text, head.start) is not none { return none }
@@ -367,13 +374,18 @@ fn looks_like_base64(head: [u8]) -> Bool {
 
 // Follows the digits over as many lines as they take.
 inline fn stretch_at(text: [u8], start: Size, alphabet: Alphabet, digits: AsciiSet) -> Found {
+  proved require start <= text.size <= matcher.max_input
   claim result.start == start and text.skip(start, digits) <= result.end <= text.size
+  claim start + result.layout.digits + result.layout.padding <= result.end
 
   var span = Span.at(start).over(text, digits, text.size)
   var width = span.width, lines = List<LineRun>()
   line_break = line_break_at(text, span.end)
   while width > 0 and not line_break.is_empty() and text[span.end..].starts_with(line_break) {
     invariant every run in lines { run.count <= span.end }
+    invariant span.start == start and span.lies_in(text) and text.skip(start, digits) <= span.end
+    invariant width <= span.width
+    decreases text.size - span.end
 
     line_start = span.end + line_break.size
     longer = Span { ..span, end: line_start }.over(text, digits, text.size)

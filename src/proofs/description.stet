@@ -14,6 +14,17 @@ pub spec fn Description.stored(self) -> List<u8> {
     + @layout.stored_lines()
 }
 
+pub proof fn escapes_add_two_bytes_at_most(described: Description) {
+  require described.is_valid()
+
+  spec plain = Description {
+    ..described,
+    layout: Layout { ..described.layout, spellings: Spellings {} },
+  }
+
+  claim described.stored().size <= plain.stored().size + 2
+}
+
 spec fn Description.first_byte(self) -> Int {
   claim 0 < result < 256
 
