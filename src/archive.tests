@@ -266,3 +266,22 @@ test "an archive of version 1 still restores" {
   archive = codec.from_hex(stored.join("")) else panic("the sample isn't hex")
   expect restored(archive) == dump.join("\n").bytes
 }
+
+// This one has to stay readable too. It has every spelling of each symbol.
+test "an archive of version 2 still restores" {
+  stored = [
+    "554e57524150025e0200007b000000fd17b11f9bdd2b0a0c0517090200000d06270001020000af014ef803e6",
+    "1a000510020325304101100100e61a13061c002824071c002835081c002846091c0028570a1c0028680b1c00",
+    "2879001c00288a031c00289b041c0019a0180117b3180170471b0007010000f8011584abcdef123456789010",
+    "003f0fbf662600d101106f0001000000000000000000fd17b11f9bdd2b0a",
+  ]
+
+  var dump = List<u8>()
+  for i in u8(0)..12 {
+    dump += Escaping { plus: i, slash: i, equals: i + 3 }.of("q83vEjRWeJCrze8S%0ANFZ4kA+/Zh==\t")
+  }
+
+  dump.extend("q83vEjRWeJCrze8SNFZ4kA-_Zm8%3D")
+  archive = codec.from_hex(stored.join("")) else panic("the sample isn't hex")
+  expect restored(archive) == dump
+}

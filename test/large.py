@@ -6,6 +6,7 @@ import os
 import random
 import re
 import subprocess
+import urllib.parse
 import uuid
 
 BLOCK = 8_000_000
@@ -52,6 +53,43 @@ assert report["UUID"] == [300, 0, 300 * 36, 300 * 16, 300 * 20], report
 size, _ = round_trip(base64.b16encode(base64.b64encode(rng.randbytes(BLOCK))))
 assert size < BLOCK + 500, size
 
+
+def as_php(digits):
+    return digits.replace(b"/", rb"\/")
+
+
+def as_dotnet_in_sql(digits):
+    return digits.replace(b"+", rb"\\u002B")
+
+
+def as_form(digits):
+    return urllib.parse.quote(digits, safe="").encode()
+
+
+def as_html(digits):
+    return re.sub(rb"[+/=]", lambda symbol: b"&#x%x;" % symbol[0][0], digits)
+
+
+# Escapes hide none of a picture's copies.
+rows, escapes = [], 0
+for _ in range(200):
+    picture = rng.randbytes(20_000)
+    digits = base64.b64encode(picture)
+    copies = [escape(digits) for escape in [as_php, as_dotnet_in_sql, as_form, as_html]]
+    escapes += sum(len(each) - len(digits) for each in copies)
+    rows.append(b"\t".join([b"0x" + base64.b16encode(picture)] + copies) + b"\n")
+size, report = round_trip(b"".join(rows))
+assert size < 200 * 20_000 * 1.03, size
+assert report["base64"][0] == 800 and report["of which escapes"] == [escapes], report
+
+# An escaped value that fills several blocks keeps its groups, in the outer layer or an inner one.
+picture = rng.randbytes(BLOCK)
+digits = base64.b64encode(picture)
+for dump in [as_form(b"base64," + digits), base64.b16encode(b'{"a":"' + as_php(digits))]:
+    archive = run("pack", dump).stdout
+    assert all(picture[at : at + 50] in archive for at in range(500, BLOCK, 1_000_000))
+    assert run("restore", archive).stdout == dump
+
 # Noise gains only its headers.
 size, _ = round_trip(rng.randbytes(BLOCK + 1))
 assert size == BLOCK + 1 + 23 + 2 * 16, size
@@ -70,6 +108,15 @@ for unit in [
     b"0123456789abcdef ",
     b"0123456789abcdef\na\n",
     b"123e4567-e89b-12d3-a456-426614174000",
+    b"\\",
+    rb"\/",
+    rb"/\/",
+    rb"\\\/",
+    b"%2F%2f",
+    b"%2C",
+    b"%0A",
+    b"2b ",
+    b"ZzZzZzZzZzZzZzZz%2F\n%2f",
 ]:
     size, _ = round_trip(unit * (BLOCK // len(unit) + 1))
     assert size < 1000, (unit, size)

@@ -76,6 +76,19 @@ def uneven_lines():
     assert filecmp.cmp("dump", "back", shallow=False)
 
 
+def escaped_layers():
+    """One value fills each block, and each of its four layers is unescaped into a copy."""
+    text = random.Random(1).randbytes(BLOCK * 2 // 7)
+    for _ in range(4):
+        text = base64.b64encode(b"\xff\xff\xff" + text).replace(b"/", rb"\/")
+    with open("dump", "wb") as dump:
+        for _ in range(8):
+            dump.write(text.ljust(BLOCK))
+    expect_end(start("pack", "-q", "dump", "-o", "archive"), 0, CRAFTED_LIMIT)
+    expect_end(start("restore", "archive", "-o", "back"), 0, CRAFTED_LIMIT)
+    assert filecmp.cmp("dump", "back", shallow=False)
+
+
 def varint(n):
     return bytes([n]) if n < 128 else bytes([128 + n % 128]) + varint(n // 128)
 
@@ -91,7 +104,7 @@ def stream(start=b"", size=0):
 
 def refuses(block):
     with open("crafted", "wb") as archive:
-        archive.write(b"UNWRAP\1" + block * 40)
+        archive.write(b"UNWRAP\2" + block * 40)
     quiet = {"stdout": subprocess.DEVNULL, "stderr": subprocess.DEVNULL}
     expect_end(start("restore", "crafted", **quiet), 1, CRAFTED_LIMIT)
 
@@ -111,8 +124,15 @@ def crafted():
     descriptions = stream(head, len(head) - 1 + 2 * runs)
     refuses(framed(stream() + stream(b"\0", 1) + descriptions + stream() * 2))
 
+    # A block of slashes, whose escapes would make it seven times as large.
+    description = b"\6" + varint(BLOCK) + b"\x50\0\0\0"
+    slashes = stream(b"\xff", BLOCK * 3 // 4)
+    descriptions = stream(description, len(description))
+    refuses(framed(stream() + stream(b"\0", 1) + descriptions + stream() + slashes))
+
 
 through_files()
 crafted()
 through_pipes()
 uneven_lines()
+escaped_layers()
