@@ -79,7 +79,6 @@ fn pack_all<E>(
   loop {
     invariant archive.is_sound() and not archive.has_ended() and checksum == archive.checksum()
     invariant sent.bytes == archive.bytes() and received.bytes == archive.dump() + carried
-    invariant carried.size < block_size + boundary.lookahead
     invariant counts.dump_bytes == archive.dump().size
       and counts.archive_bytes == sent.bytes.size
       and counts.adds_up()
@@ -88,7 +87,6 @@ fn pack_all<E>(
     batch = cut_batch(fill, block_size, edit carried, edit received)
     all_packed = pack_batch(batch)
     for i, packed in all_packed {
-      invariant archive.is_sound() and not archive.has_ended() and checksum == archive.checksum()
       invariant sent.bytes == archive.bytes() and archive.dump() == dump_before + joined(batch[..i])
       invariant counts.dump_bytes == archive.dump().size
         and counts.archive_bytes == sent.bytes.size

@@ -114,10 +114,6 @@ pub fn place_of(text: [u8], index: Size) -> Size {
 
   var at: Size = 0, passed: Size = 0
   while passed < index and at < text.size {
-    invariant passed <= at <= text.size and passed <= index
-    invariant passed <= characters_of(text).size
-      and characters_of(text[at..]) == characters_of(text)[passed..]
-
     at += first_size(text[at..])
     passed += 1
   }

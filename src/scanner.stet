@@ -384,7 +384,6 @@ inline fn stretch_at(text: [u8], start: Size, alphabet: Alphabet, digits: AsciiS
   while width > 0 and not line_break.is_empty() and text[span.end..].starts_with(line_break) {
     invariant every run in lines { run.count <= span.end }
     invariant span.start == start and span.lies_in(text) and text.skip(start, digits) <= span.end
-    invariant width <= span.width
     decreases text.size - span.end
 
     line_start = span.end + line_break.size

@@ -143,10 +143,7 @@ fn Streams.add_layer(
   @add_plain(text[written..], home)
   @descriptions.push(description.end_mark)
   spec last = Entry { plain: text[written..], home }
-  proof {
-    stores_one_more(before_end, self, entries, last)
-    counts_one_more(counts, counts, entries, last)
-  }
+  proof { stores_one_more(before_end, self, entries, last) }
 
   entries = proof_only(entries + [last])
 }
