@@ -180,13 +180,8 @@ pub inline fn start_of_run(text: [u8], end: Size) -> Size {
   loop {
     decreases start
 
-    while start > 0 and is_run_character(text[start - 1]) {
-      start -= 1
-      if start >= 32 {
-        start -= (~run_characters_at(text, start - 32)).leading_zeros()
-      }
-    }
-
+    while start >= 32 and run_characters_at(text, start - 32) == u32.max_value() { start -= 32 }
+    while start > 0 and is_run_character(text[start - 1]) { start -= 1 }
     if start == 0 or not is_escape_punctuation(text[start - 1]) { return start }
     placed = escape.around(text, start - 1) else return start
     if not is_run_character(placed.character) { return placed.end }
