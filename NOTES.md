@@ -3,6 +3,9 @@
 ## Open questions
 - **May hex or an identifier start inside a `%XX`?** Taken so, since the rule names only base64, and
   `LIKE '%9e107d…'` should keep its hash whole. Nothing starts inside a listed escape or a `%0A`.
+- **Must a block's end keep an escaped inner layer's groups whole, if that layer or one around it is
+  broken into lines?** Taken not to, since a plain one only keeps them there if the widths happen to
+  suit. They're kept in the outermost layer, and inside values that are each on one line.
 
 ## Rules that must always hold
 1. I get my dump back byte for byte, whatever is in it, odd padding and uneven lines included, and
@@ -42,7 +45,7 @@
 - Backslashes pair off from the left, so a JSON escape has two after an even number of them, and
   one after an odd number.
 - Base64 never starts inside any `%XX` or `\uXXXX`, where each X is a hex digit. Scanning starts
-  afresh after it.
+  afresh after it, so a ULID there stands alone.
 - A line break may be LF or CR LF: plain, escaped once or twice with backslashes, or as `%0A` or
   `%0D%0A` in either case. It may have up to 32 spaces of indentation. A stretch ends where the kind
   of break changes.
@@ -54,7 +57,7 @@
   and its copies are missed. That can follow a first line of under 16 digits, two such lines in a
   row, or a prefix such as `photo_` on base64. So can a block's end, inside an inner layer.
 - Padding, a UUID's dashes and the line breaks inside a stretch count as waste.
-- However many escapes a stretch has, they add at most four bytes to its description.
+- Escapes add two bytes to a description, so a very short token with one `\/` may stay as text.
 - An escaped value that crosses a block's end keeps its groups whole wherever a plain one would.
 - A block that packing wouldn't shrink is stored as it is, and the report counts no stretch in it.
 - A file whose size or time changes while it's being read is refused, with exit code 2. That goes
