@@ -1,11 +1,10 @@
 # Notes
 
 ## Open questions
-- **May hex or an identifier start inside a `%XX`?** Taken so, since the rule names only base64, and
-  `LIKE '%9e107d…'` should keep its hash whole. Nothing starts inside a listed escape or a `%0A`.
-- **Must a block's end keep an escaped inner layer's groups whole, if that layer or one around it is
-  broken into lines?** Taken not to, since a plain one only keeps them there if the widths happen to
-  suit. They're kept in the outermost layer, and inside values that are each on one line.
+- **How much of a huge last line should `--expect` show?** One line can be the whole dump, and a pipe
+  can't be read twice, so showing all of it would break rule 5. A line of up to 8 MB, which is a
+  block, is shown whole. A longer one is shown as `...` and its last 8 MB. TEXT is still found
+  anywhere in a line of any length.
 
 ## Rules that must always hold
 1. I get my dump back byte for byte, whatever is in it, odd padding and uneven lines included, and
@@ -23,6 +22,9 @@
    space, it unwraps to the same bytes as the plain value.
 10. Old archives still restore. An older program refuses an archive that it can't read by its
     version, and never as damaged.
+11. With `--expect TEXT`, a dump that doesn't have TEXT in one of its last ten lines never replaces
+    my archive, and never gives one that restores.
+12. A dump that does have it there gets the same archive and report with the option as without it.
 
 ## Other rules that a user would notice
 - Long identifiers are UUIDs and ULIDs. Hashes, object ids and tokens are counted as hex or base64.
@@ -46,6 +48,8 @@
   one after an odd number.
 - Base64 never starts inside any `%XX` or `\uXXXX`, where each X is a hex digit. Scanning starts
   afresh after it, so a ULID there stands alone.
+- Hex and identifiers may start inside an unlisted `%XX`, so `LIKE '%9e107d…'` keeps its hash whole.
+  Nothing starts inside a listed escape or a `%0A`.
 - A line break may be LF or CR LF: plain, escaped once or twice with backslashes, or as `%0A` or
   `%0D%0A` in either case. It may have up to 32 spaces of indentation. A stretch ends where the kind
   of break changes.
@@ -58,7 +62,8 @@
   row, or a prefix such as `photo_` on base64. So can a block's end, inside an inner layer.
 - Padding, a UUID's dashes and the line breaks inside a stretch count as waste.
 - Escapes add two bytes to a description, so a very short token with one `\/` may stay as text.
-- An escaped value that crosses a block's end keeps its groups whole wherever a plain one would.
+- An escaped value that crosses a block's end keeps its groups whole wherever a plain one would. But
+  an escaped inner layer's groups may shift, if that layer or one around it is broken into lines.
 - A block that packing wouldn't shrink is stored as it is, and the report counts no stretch in it.
 - A file whose size or time changes while it's being read is refused, with exit code 2. That goes
   for `< dump` too, but not for a pipe, or for standard input that's already partly read.
@@ -68,3 +73,8 @@
   that file removes it.
 - Restoring a damaged archive to standard output may print a correct start of the dump before it
   fails. Two archives joined end to end are refused.
+- `--expect` takes the next argument as TEXT even if it starts with a dash, as `-- Dump completed`
+  does. TEXT needn't be UTF-8. If the option is given twice, the last one counts.
+- An incomplete dump's last line is shown without its LF, and may be empty. Tabs and printable UTF-8
+  are shown as they are, and any other byte, such as a CR, as `\xhh`.
+- A dump that can't be read, or that changes while it's read, exits with 2 even if it's incomplete.
