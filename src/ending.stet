@@ -1,0 +1,58 @@
+// Tells whether a dump ends with its tool's sign-off, as the dump goes by a piece at a time.
+//
+// A line ends at LF, empty lines count, and any bytes after the last LF are one more line.
+import ./block
+
+pub type SignOff = List<u8> where not it.is_empty() and not it.has('\n')
+
+// The sign-off has to be in one of this many last lines.
+const last_lines = 10
+type LineCount = Int where 0 <= it <= last_lines
+
+// `last_line` has no LF. If `is_cut`, it's only the end of that line.
+pub data Incomplete { last_line: List<u8>, is_cut: Bool }
+
+pub type Ending {
+  sign_off: SignOff,
+  max_shown: block.BlockSize,  // One line can be the whole dump, so only its end is held.
+  line: List<u8> = [],  // The end of the last line so far, with its LF if it has one.
+  lines_since: LineCount = last_lines,  // How many follow the latest one that has the sign-off.
+}
+
+pub fn Ending.new(take sign_off: SignOff, max_shown: block.BlockSize = block.max_size) -> Ending {
+  Ending { sign_off, max_shown }
+}
+
+pub fn Ending.add(edit self, piece: [u8]) {
+  @line.extend(piece)
+  @lines_since = count_lines_since(@sign_off, @line, @lines_since)
+
+  // This is enough for a sign-off that the next piece finishes, and to tell that a line was cut.
+  max_held = @max_shown + @sign_off.size + 1
+  @line.remove_range(0, max(last_line_start(@line), @line.size - max_held))
+}
+
+// Fails unless all that was added is a complete dump.
+pub fn Ending.check(self) fails Incomplete {
+  if @lines_since < last_lines { return }
+  line = @line.strip_suffix("\n") else @line
+  fail Incomplete { last_line: line.last_items(@max_shown), is_cut: line.size > @max_shown }
+}
+
+// `at_first_line` is what the count was when `text`'s first line was the last.
+fn count_lines_since(sign_off: [u8], text: [u8], at_first_line: LineCount) -> LineCount {
+  var end = text.size
+  for passed in 0..last_lines {
+    start = last_line_start(text[..end])
+    if text[start..end].contains(sign_off) { return passed }
+    if start == 0 { return min(at_first_line + passed, last_lines) }
+    end = start
+  }
+
+  last_lines
+}
+
+// A final LF ends the last line, and doesn't start another.
+fn last_line_start(text: [u8]) -> Size {
+  if not text.is_empty() and text[..text.size - 1].find_last('\n') is some(at) { at + 1 } else { 0 }
+}
