@@ -14,6 +14,7 @@ import parallel
 import ./block { BlockSize }
 import ./boundary
 import ./damage { Damage }
+import ./ending { Ending, Incomplete, SignOff }
 import ./report { Report }
 
 const magic = "UNWRAP"
@@ -30,12 +31,14 @@ const batch_size = 4
 
 data StoredBlock { size: BlockSize, checksum: u64, body: List<u8>, header: ProofOnly<List<u8>> }
 
-// `fill` appends input to a list until the list has the given size, or the input ends.
+// `fill` appends input to a list until the list has the given size, or the input ends. Given a
+// sign-off, a dump that doesn't end with it gets no end block, so what was written doesn't restore.
 pub fn pack<E>(
   fill: fn(edit List<u8>, Size) fails E,
   write: fn([u8]) fails E,
   block_size: BlockSize = block.max_size,
-) -> Report fails E {
+  sign_off: SignOff? = none,
+) -> Report fails E | Incomplete {
   require block_size > 0
 
   // No dump can crash this, short of a total in the report that passes 2^63.
@@ -44,7 +47,7 @@ pub fn pack<E>(
 
   var received: ProofOnly<Received> = proof_only(Received {})
   var sent: ProofOnly<Sent> = proof_only(Sent {})
-  pack_all(fill, write, block_size, edit received, edit sent)
+  pack_all(fill, write, block_size, sign_off, edit received, edit sent)
 }
 
 // `received` and `sent` cost nothing. They let the claims speak of all the input and output.
@@ -52,9 +55,10 @@ fn pack_all<E>(
   fill: fn(edit List<u8>, Size) fails E,
   write: fn([u8]) fails E,
   block_size: BlockSize,
+  sign_off: SignOff?,
   edit received: ProofOnly<Received>,
   edit sent: ProofOnly<Sent>,
-) -> Report fails E {
+) -> Report fails E | Incomplete {
   proved require block_size > 0 and received == Received {} and sent == Sent {}
 
   // The input is read to its end, and what's written is a whole archive of exactly that.
@@ -74,7 +78,7 @@ fn pack_all<E>(
   send(write, magic, edit sent)
   send(write, [latest_version], edit sent)
   var checksum = u64(0), counts = Report { archive_bytes: magic.size + 1 }
-  var carried = List<u8>()
+  var carried = List<u8>(), dump_end = sign_off.map(words => Ending(words))
   spec var archive = Archive {}
   loop {
     invariant archive.is_sound() and not archive.has_ended() and checksum == archive.checksum()
@@ -95,6 +99,7 @@ fn pack_all<E>(
       frame = write_block(write, batch[i], packed.body, edit checksum, edit sent)
       proof one_more_frame(archive, frame)
       spec archive = archive.plus(frame)
+      if edit dump_end is some(so_far) { so_far.add(batch[i]) }
       counts.add(packed.counts)
       counts.add(Report { archive_bytes: header_size })
     }
@@ -102,6 +107,7 @@ fn pack_all<E>(
     if batch.size < batch_size { break }
   }
 
+  if dump_end is some(whole) { whole.check() }
   last = write_block(write, [], [], edit checksum, edit sent)
   proof one_more_frame(archive, last)
   counts.add(Report { archive_bytes: header_size })

@@ -10,12 +10,18 @@ fn fill_from(source: [u8], edit at: Int, edit buffer: List<u8>, size: Size) {
   at += piece.size
 }
 
-fn pack_into(dump: [u8], block_size: BlockSize, edit out: List<u8>) -> Report {
+fn pack_into(
+  dump: [u8],
+  block_size: BlockSize,
+  edit out: List<u8>,
+  sign_off: SignOff? = none,
+) -> Report {
   var at = 0
   pack(
     (edit buffer, size) => fill_from(dump, edit at, edit buffer, size),
     bytes => out.extend(bytes),
     block_size,
+    sign_off,
   )
 }
 
@@ -113,6 +119,32 @@ test "wrapped fields come back from many blocks, and the report adds up" (
   expect restored(archive) == dump
   expect counts.dump_bytes == dump.size and counts.archive_bytes == archive.size
   expect dump.size - counts.wasted() + counts.description_bytes == counts.unwrapped_bytes
+}
+
+test "a sign-off changes neither the archive nor the report of a complete dump" (
+  pieces: List<Piece>,
+  size: u8,
+) {
+  dump = concat([dump_of(pieces), "-- dump complete\n--\n\n"])
+  var plain = List<u8>(), checked = List<u8>()
+  expect pack_into(dump, Int(size) + 1, edit checked, SignOff("dump complete"))
+    == pack_into(dump, Int(size) + 1, edit plain)
+  expect checked == plain
+}
+
+test "wherever a dump stops before its sign-off, what was written doesn't restore" {
+  dump = "{rows}-- dump complete"
+  block_size = each(1, 10, 1000)
+  for size in 0..dump.size {
+    var out = List<u8>()
+    expect pack_into(
+      dump[..size],
+      block_size,
+      edit out,
+      SignOff("dump complete"),
+    ) fails Incomplete { .. }
+    expect restored(out) fails :truncated
+  }
 }
 
 // A value that's sure to be found and worth converting, under up to three more layers of hex.

@@ -12,6 +12,24 @@ type LineCount = Int where 0 <= it <= last_lines
 // `last_line` has no LF. If `is_cut`, it's only the end of that line.
 pub data Incomplete { last_line: List<u8>, is_cut: Bool }
 
+pub fn Incomplete.message(self) -> Text {
+  var message = "the dump is incomplete, and ends with: ", at = 0
+  if @is_cut { message.add("...") }
+  while at < @last_line.size {
+    if @last_line.decode_char(at) is some((char, size)) and is_printable(char) {
+      message.push_char(char)
+      at += size
+    } else {
+      message.add("\\x{@last_line[at].hex(2)}")
+      at += 1
+    }
+  }
+
+  message
+}
+
+fn is_printable(char: Char) -> Bool { char == '\t' or not char.is_unsafe_to_print() }
+
 pub type Ending {
   sign_off: SignOff,
   max_shown: block.BlockSize,  // One line can be the whole dump, so only its end is held.

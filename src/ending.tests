@@ -52,6 +52,19 @@ test "only a line that's over the limit is cut, and its end is kept" {
     == Incomplete { last_line: "12345", is_cut: true }
 }
 
+fn shown(last_line: [u8], is_cut: Bool = false) -> Text? {
+  Incomplete { last_line, is_cut }.message().strip_prefix("the dump is incomplete, and ends with: ")
+}
+
+test "the message escapes just the bytes that a terminal can't safely show" {
+  printable = "2\t'Zoë' \"名\" \\N"
+  expect shown(printable) == printable
+  expect shown("") == ""
+  expect shown([0, 0x1b, '[', '3', '1', 'm', 0xff, 0xc2, 0x9b, '\r', 0xc3])
+    == `\x00\x1b[31m\xff\xc2\x9b\x0d\xc3`
+  expect shown("end", is_cut: true) == "...end"
+}
+
 // With so few kinds of byte, the sign-off is often there, or nearly there.
 table Letter | byte: u8 {
   a          | 'a'

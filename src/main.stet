@@ -4,6 +4,7 @@ import io
 import system
 import ./archive
 import ./damage { Damage }
+import ./ending { Incomplete }
 import ./report { Report }
 
 // Compresses a database dump, turning its hex, base64 and identifiers back into bytes first.
@@ -31,6 +32,7 @@ Pack is cli.Cli {
 Restore is cli.Cli { archive as "ARCHIVE", output as "-o --output" }
 
 const exit_damaged = 1
+const exit_incomplete = 1
 const exit_trouble = 2
 
 fn main() -> u8 {
@@ -44,6 +46,11 @@ fn main() -> u8 {
   run(command) catch failure {
     return match failure {
       Damage(damage) => io.report(exit_damaged, "unwrap: {damage.message}")
+      Incomplete(incomplete) => {
+        // A log line would be cut at 1,000 bytes.
+        io.print_error("unwrap: {incomplete.message()}")
+        exit_incomplete
+      }
       io.Error(error) => io.report(exit_trouble, "unwrap: {error}")
       cli.Error(error) => cli.report(error)
     }
