@@ -4,7 +4,7 @@ import io
 import system
 import ./archive
 import ./damage { Damage }
-import ./ending { Incomplete }
+import ./ending { Incomplete, SignOff }
 import ./report { Report }
 
 // Compresses a database dump, turning its hex, base64 and identifiers back into bytes first.
@@ -16,6 +16,7 @@ data Pack {
   dump: cli.FileOrDash?,    // the file to read, in place of standard input
   output: cli.FileOrDash?,  // the file to write, in place of standard output
   quiet: Bool,              // don't print the report
+  sign_off: cli.AnyText?,   // refuse a dump that doesn't have this in one of its last ten lines
 }
 
 data Restore {
@@ -26,7 +27,7 @@ data Restore {
 Command is cli.Cli
 
 Pack is cli.Cli {
-  dump as "DUMP", output as "-o --output", quiet as "-q --quiet"
+  dump as "DUMP", output as "-o --output", quiet as "-q --quiet", sign_off as "--expect TEXT"
 }
 
 Restore is cli.Cli { archive as "ARCHIVE", output as "-o --output" }
@@ -66,7 +67,8 @@ fn run(command: Command) {
 
   match command {
     :pack(options) => {
-      counts = pack(command.input(), options.output?.path())
+      sign_off = options.sign_off.map(text => read_sign_off(text))
+      counts = pack(command.input(), options.output?.path(), sign_off)
       if not options.quiet { io.print_error(counts.text().trim_end()) }
     }
     :restore(options) => restore(command.input(), options.output?.path())
@@ -80,12 +82,19 @@ fn Command.input(self) -> Path? {
   }
 }
 
-fn pack(from: Path?, to: Path?) -> Report {
+// A dump needn't be UTF-8, so this takes the bytes that were typed.
+fn read_sign_off(text: cli.AnyText) -> SignOff {
+  SignOff.of(system.raw_name_bytes(text.text()))
+    else fail cli.invalid("unwrap", "--expect needs one line of text that isn't empty")
+}
+
+fn pack(from: Path?, to: Path?, sign_off: SignOff?) -> Report {
   claim if succeeds { archive.pack never failed }
 
   var input = open_input(from, to), counts = Report {}
   io.save_or_print(to, write => {
-    counts = archive.pack((edit buffer, size) => input.fill(edit buffer, size), write)
+    counts =
+      archive.pack((edit buffer, size) => input.fill(edit buffer, size), write, sign_off: sign_off)
   })
 
   counts

@@ -99,6 +99,94 @@ test "whenever a dump is written again, a saved archive has all of one version" 
   })
 }
 
+fn incomplete(last_line: Str) -> CommandResult {
+  stderr = "unwrap: the dump is incomplete, and ends with: {last_line}\n"
+  CommandResult { exit_code: 1, stderr }
+}
+
+test "a dump that stopped early doesn't replace last night's archive" with scenarios {
+  half = "COPY users (id, email, password_hash) FROM stdin;\n"
+    + "1\tann@example.com\t9e107d9d372bb6826bd81d3542a419d6\n2\tbob@exam"
+  whole = "{half}ple.com\te4d909c290d0fb1ca068ffaddf22cbd0\n\\.\n\n\n"
+    + "--\n-- PostgreSQL database dump complete\n--\n\n"
+  command = "pack --expect 'database dump complete' -o nightly.unw"
+  with_tool(() => {
+    write_file("good.sql", whole)
+    packed = run_command("{command} good.sql")
+    expect packed.exit_code == 0 and packed.stderr.contains("wasted")
+    expect packed == run_command("pack good.sql -o plain.unw")
+    expect read_file_bytes("nightly.unw") == read_file_bytes("plain.unw")
+
+    for quiet in ["", "-q"] {
+      expect run_command("{command} {quiet}", input: half) == incomplete("2\tbob@exam")
+      expect run_command("restore nightly.unw") == CommandResult { stdout: whole }
+    }
+  })
+}
+
+test "the sign-off may be in the tenth line from the end, but not the eleventh" with scenarios {
+  input = "INSERT INTO t VALUES (1);\r\n-- Dump completed on 2027-01-08  2:00:01\r\n"
+    + "--\r\n\n--\r\n\n--\r\n\n--\r\n\n\n"
+  command = "pack -q --expect '{each("Dump completed", "-- Dump completed")}'"
+  with_tool(() => {
+    expect run_command("{command} -o tenth.unw", input: input) == CommandResult {}
+    expect run_command("{command} -o eleventh.unw", input: "{input}x") == incomplete("x")
+  })
+}
+
+test "a near miss or an empty dump is incomplete, and makes no file" with scenarios {
+  near = "BEGIN TRANSACTION;\nINSERT INTO t VALUES(X'434F4D4D49543B434F4D4D49543B');\n"
+    + "commit;\nCOM\nMIT;\nROLLBACK; -- due to errors\n"
+  with_tool(() => {
+    write_file("near.sql", near)
+    old_names = io.list_names(".")
+    expect run_command("pack --expect 'COMMIT;' near.sql -o near.unw")
+      == incomplete("ROLLBACK; -- due to errors")
+    expect run_command("pack --expect 'COMMIT;' -o empty.unw") == incomplete("")
+    expect io.list_names(".") == old_names
+  })
+}
+
+test "a long last line is shown whole" with scenarios {
+  line = "(1,'ann'),".repeat(500)
+  with_tool(() => {
+    expect run_command("pack --expect done -o kept", input: "{dump}{line}") == incomplete(line)
+  })
+}
+
+test "a sign-off that's empty, has an LF or is given to restore exits with 2" with scenarios {
+  with_tool(() => {
+    _ = saved_archive()
+    for command in ["pack --expect ''", "pack --expect 'COMMIT;\n'", "restore archive --expect x"] {
+      result = run_command("{command} -o kept", input: "COMMIT;\n")
+      expect result.exit_code == 2 and result.stdout == "" and result.stderr.contains("--expect")
+      expect read_file("kept") == "last night's"
+    }
+  })
+}
+
+test "whenever it's killed, packing an incomplete dump leaves the old file" with scenarios {
+  operation = each(1..=30)
+  with_tool(() => {
+    (_, killed) = sim.pause_at_file_operation(
+      operation,
+      1m,
+      () => run_command("pack --expect done dump -o kept"),
+      caller => sim.kill(caller),
+    )
+
+    // The last kill comes too late, so no operation was left out.
+    if operation == 30 { expect killed is none }
+    expect read_file("kept") == "last night's"
+  })
+}
+
+test "an incomplete dump doesn't disturb a complete one that's packed beside it" with scenarios {
+  with_tool(() => {
+    check_concurrent("pack --expect paid dump -o kept", "pack --expect paid other -o kept")
+  })
+}
+
 fn set_umask(umask: Int) {
   main_host().edit_disk(disk => { disk.default_umask = umask })
 }
