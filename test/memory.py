@@ -63,6 +63,15 @@ def through_files():
     os.remove("dump")
 
 
+def one_long_line():
+    """--expect can't hold the whole line, and each byte that it shows takes four to escape."""
+    with open("dump", "wb") as dump:
+        dump.truncate(DUMP_SIZE)
+    arguments = ["pack", "--expect", "done", "dump", "-o", "archive"]
+    expect_end(start(*arguments, stderr=subprocess.DEVNULL), 1, PACK_LIMIT)
+    os.remove("dump")
+
+
 def uneven_lines():
     """Each change of width takes room in a description, and four layers hold theirs at once."""
     text = b"Zz" * 8 + b"\nZ\n"
@@ -134,5 +143,6 @@ def crafted():
 through_files()
 crafted()
 through_pipes()
+one_long_line()
 uneven_lines()
 escaped_layers()
