@@ -68,6 +68,20 @@ fn pack_all<E>(
     }
   }
 
+  // A dump is refused just when it's incomplete, and then what's written has no end block.
+  claim if succeeds and sign_off is some(words) { ending.is_complete(received.bytes, words) }
+  claim if fails Incomplete(_) {
+    received.end is not none
+      and sign_off is some(words)
+      and not ending.is_complete(received.bytes, words)
+  }
+
+  claim if fails Incomplete(_) {
+    any start: Archive {
+      start.is_sound() and not start.has_ended() and start.bytes() == sent.bytes
+    }
+  }
+
   // The report has the real sizes of both, and adds up.
   claim if succeeds {
     result.dump_bytes == received.bytes.size
@@ -86,6 +100,7 @@ fn pack_all<E>(
     invariant counts.dump_bytes == archive.dump().size
       and counts.archive_bytes == sent.bytes.size
       and counts.adds_up()
+    invariant has_seen(dump_end, sign_off, archive.dump())
 
     spec dump_before = archive.dump()
     batch = cut_batch(fill, block_size, edit carried, edit received)
@@ -95,6 +110,7 @@ fn pack_all<E>(
       invariant counts.dump_bytes == archive.dump().size
         and counts.archive_bytes == sent.bytes.size
         and counts.adds_up()
+      invariant has_seen(dump_end, sign_off, archive.dump())
 
       frame = write_block(write, batch[i], packed.body, edit checksum, edit sent)
       proof one_more_frame(archive, frame)

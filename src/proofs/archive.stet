@@ -83,6 +83,15 @@ spec fn Received.could_be(self, whole: Archive) -> Bool {
     and (@end is none or @end == whole.bytes().size)
 }
 
+// If there's a sign-off to look for, it has been looked for in all of `dump`.
+spec fn has_seen(dump_end: Ending?, sign_off: SignOff?, dump: [u8]) -> Bool {
+  if dump_end is some(so_far) {
+    sign_off is some(words) and so_far.sign_off == words and so_far.dump == dump
+  } else {
+    sign_off is none
+  }
+}
+
 spec data Progress { blocks: Int }
 
 spec fn StoredBlock.matches_header(self) -> Bool {

@@ -1,0 +1,150 @@
+// A dump's last lines, in the words that the claims use.
+part of ending
+
+// Where the last line starts: after the last LF that isn't the dump's final byte.
+spec fn line_start(dump: [u8]) -> Int {
+  opaque
+
+  claim 0 <= result <= max(dump.size - 1, 0) and (result == 0 or dump[result - 1] == '\n')
+  claim every i in result..dump.size - 1 { dump[i] != '\n' }
+
+  if dump.is_empty() { 0 } else { (dump[..dump.size - 1].find_last('\n') else -1) + 1 }
+}
+
+spec fn is_in_last_lines(dump: [u8], words: [u8], count: Int) -> Bool {
+  decreases count
+
+  start = line_start(dump)
+  count > 0 and (dump[start..].contains(words) or is_in_last_lines(dump[..start], words, count - 1))
+}
+
+// `held` is the dump's last line, or as much of its end as fits.
+spec fn is_end_of_last_line(held: [u8], dump: [u8], max_held: Int) -> Bool {
+  0 <= max_held and held == dump[max(line_start(dump), dump.size - max_held)..]
+}
+
+// So many lines follow the latest one that has the words, if it's one of the last few.
+spec fn is_count_since(lines: Int, dump: [u8], words: [u8]) -> Bool {
+  every count in 0..=last_lines { is_in_last_lines(dump, words, count) == (lines < count) }
+}
+
+// What `count_lines_since` has left to do, once it has passed some lines.
+spec fn count_back(words: [u8], text: [u8], at_first_line: Int, passed: Int) -> Int {
+  decreases last_lines - passed
+  claim if at_first_line >= 0 and passed <= last_lines { passed <= result <= last_lines }
+
+  start = line_start(text)
+  if passed >= last_lines { return last_lines }
+  if text[start..].contains(words) { return passed }
+  if start == 0 { return min(at_first_line + passed, last_lines) }
+  count_back(words, text[..start], at_first_line, passed + 1)
+}
+
+proof fn nothing_is_in_no_lines(words: [u8], count: Int) {
+  require words.size > 0
+  decreases count
+  claim every fewer in 0..=count { not is_in_last_lines([], words, fewer) }
+
+  if count > 0 { nothing_is_in_no_lines(words, count - 1) }
+}
+
+// What's held shows where the last line starts, unless that hasn't changed.
+proof fn line_goes_on(dump: [u8], held: [u8], piece: [u8], max_held: Int) {
+  require max_held > 0, is_end_of_last_line(held, dump, max_held)
+
+  spec text = held + piece
+  spec start = line_start(text)
+  claim if start == 0 {
+    line_start(dump + piece) == line_start(dump)
+  } else {
+    start >= held.size and line_start(dump + piece) == dump.size - held.size + start
+  }
+
+  claim is_end_of_last_line(text[max(start, text.size - max_held)..], dump + piece, max_held)
+
+  prove (dump + piece)[dump.size - held.size..] == text
+}
+
+// Words that cross from a line into what's added to it start in the part that's held.
+proof fn contains_across(line: [u8], from: Int, more: [u8], words: [u8]) {
+  require 0 <= from <= line.size, from == 0 or from + words.size <= line.size
+  claim (line + more).contains(words)
+    == (line.contains(words) or (line[from..] + more).contains(words))
+
+  prove every at in 0..line.size + 1 {
+    if appears_at(line, words, at) { appears_at(line + more, words, at) }
+  }
+
+  prove every at in 0..line.size + more.size + 1 {
+    if appears_at(line[from..] + more, words, at) { appears_at(line + more, words, from + at) }
+  }
+
+  prove every at in 0..line.size + more.size + 1 {
+    if appears_at(line + more, words, at) {
+      if at < from {
+        appears_at(line, words, at)
+      } else {
+        appears_at(line[from..] + more, words, at - from)
+      }
+    }
+  }
+}
+
+proof fn count_back_is_right(
+  dump: [u8],
+  held: [u8],
+  piece: [u8],
+  words: [u8],
+  max_held: Int,
+  before: Int,
+  passed: Int,
+  count: Int,
+) {
+  require max_held > words.size, is_end_of_last_line(held, dump, max_held)
+  require before >= 0, is_count_since(before, dump, words)
+  require 0 <= passed <= count <= last_lines
+  decreases count - passed
+  claim is_in_last_lines(dump + piece, words, count - passed)
+    == (count_back(words, held + piece, before, passed) < count)
+
+  line_goes_on(dump, held, piece, max_held)
+  spec start = line_start(held + piece)
+  spec whole = dump + piece
+  if passed < count {
+    if start == 0 {
+      spec line = dump[line_start(dump)..]
+      contains_across(line, line.size - held.size, piece, words)
+      prove line[line.size - held.size..] == held
+      prove whole[line_start(whole)..] == line + piece
+      prove whole[..line_start(whole)] == dump[..line_start(dump)]
+      prove is_in_last_lines(dump, words, count - passed) == (before < count - passed)
+    } else {
+      spec earlier = piece[..start - held.size]
+      prove whole[line_start(whole)..] == (held + piece)[start..]
+      prove whole[..line_start(whole)] == dump + earlier
+      prove (held + piece)[..start] == held + earlier
+      count_back_is_right(dump, held, earlier, words, max_held, before, passed + 1, count)
+    }
+  }
+}
+
+proof fn count_goes_on(
+  dump: [u8],
+  held: [u8],
+  piece: [u8],
+  words: [u8],
+  max_held: Int,
+  before: Int,
+) {
+  require max_held > words.size, is_end_of_last_line(held, dump, max_held)
+  require before >= 0, is_count_since(before, dump, words)
+
+  spec lines = count_back(words, held + piece, before, 0)
+  claim is_count_since(lines, dump + piece, words)
+
+  prove every count in 0..=last_lines {
+    is_in_last_lines(dump + piece, words, count) == (lines < count)
+  } by {
+    count_back_is_right(dump, held, piece, words, max_held, before, 0, count)
+  }
+}
