@@ -44,6 +44,7 @@ pub fn pack<E>(
   // No dump can crash this, short of a total in the report that passes 2^63.
   claim never panics except ["deep recursion", Report.add, report.Tally.add]
   claim if succeeds { pack_all returned result }
+  claim before pack_all(sign_off: given) { given == sign_off }
 
   var received: ProofOnly<Received> = proof_only(Received {})
   var sent: ProofOnly<Sent> = proof_only(Sent {})
@@ -68,7 +69,7 @@ fn pack_all<E>(
     }
   }
 
-  // A dump is refused just when it's incomplete, and then what's written has no end block.
+  // A dump is refused just when it's incomplete, and then what's written is no whole archive.
   claim if succeeds and sign_off is some(words) { ending.is_complete(received.bytes, words) }
   claim if fails Incomplete(_) {
     received.end is not none
@@ -77,9 +78,7 @@ fn pack_all<E>(
   }
 
   claim if fails Incomplete(_) {
-    any start: Archive {
-      start.is_sound() and not start.has_ended() and start.bytes() == sent.bytes
-    }
+    every whole: Archive { not (whole.is_whole() and whole.bytes() == sent.bytes) }
   }
 
   // The report has the real sizes of both, and adds up.
@@ -123,7 +122,13 @@ fn pack_all<E>(
     if batch.size < batch_size { break }
   }
 
-  if dump_end is some(whole) { whole.check() }
+  prove every whole: Archive {
+    if whole.is_whole() { whole.bytes() != archive.bytes() }
+  } by {
+    needs_its_end(archive, whole)
+  }
+
+  if dump_end is some(seen) { seen.check() }
   last = write_block(write, [], [], edit checksum, edit sent)
   proof one_more_frame(archive, last)
   counts.add(Report { archive_bytes: header_size })

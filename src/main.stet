@@ -90,6 +90,7 @@ fn read_sign_off(text: cli.AnyText) -> SignOff {
 
 fn pack(from: Path?, to: Path?, sign_off: SignOff?) -> Report {
   claim if succeeds { archive.pack never failed }
+  claim before archive.pack(sign_off: given) { given == sign_off }
 
   var input = open_input(from, to), counts = Report {}
   io.save_or_print(to, write => {
