@@ -122,6 +122,8 @@ fn pack_all<E>(
     if batch.size < batch_size { break }
   }
 
+  // What's judged is all that was read.
+  prove has_seen(dump_end, sign_off, received.bytes)
   prove every whole: Archive {
     if whole.is_whole() { whole.bytes() != archive.bytes() }
   } by {

@@ -11,7 +11,11 @@ pub type SignOff = List<u8> where not it.is_empty() and not it.has('\n')
 const last_lines = 10
 type LineCount = Int where 0 <= it <= last_lines
 
-pub spec fn is_complete(dump: [u8], sign_off: [u8]) -> Bool { is_in_last_lines(dump, sign_off, 10) }
+pub spec fn is_complete(dump: [u8], sign_off: [u8]) -> Bool {
+  opaque
+
+  is_in_last_lines(dump, sign_off, 10)
+}
 
 // `last_line` has no LF. If `is_cut`, it's only the end of that line.
 pub data Incomplete { last_line: List<u8>, is_cut: Bool }
@@ -55,21 +59,24 @@ pub fn Ending.add(edit self, piece: [u8]) {
   claim @dump == old @dump + piece and @sign_off == old @sign_off
   claim terminates
 
-  spec held = @line
-  @line.extend(piece)
-  proof count_goes_on(@dump, held, piece, @sign_off, @max_shown + @sign_off.size + 1, @lines_since)
-  proof line_goes_on(@dump, held, piece, @max_shown + @sign_off.size + 1)
-  @lines_since = count_lines_since(@sign_off, @line, @lines_since)
-  @dump = proof_only(@dump + piece)
-
   // This is enough for a sign-off that the next piece finishes, and to tell that a line was cut.
   max_held = @max_shown + @sign_off.size + 1
+  proof count_goes_on(@dump, @line, piece, @sign_off, max_held, @lines_since)
+  proof line_goes_on(@dump, @line, piece, max_held)
+
+  @line.extend(piece)
+  @lines_since = count_lines_since(@sign_off, @line, @lines_since)
   @line.remove_range(0, max(last_line_start(@line), @line.size - max_held))
+  @dump = proof_only(@dump + piece)
 }
 
 // Fails unless all that was added is a complete dump.
 pub fn Ending.check(self) fails Incomplete {
   claim succeeds == is_complete(@dump, @sign_off)
+
+  prove is_complete(@dump, @sign_off) == (@lines_since < last_lines) by {
+    unfold is_complete(@dump, @sign_off)
+  }
 
   if @lines_since < last_lines { return }
   line = @line.strip_suffix("\n") else @line
