@@ -51,7 +51,6 @@ pub type Ending {
 pub fn Ending.new(take sign_off: SignOff, max_shown: block.BlockSize = block.max_size) -> Ending {
   claim result.dump.is_empty() and result.sign_off == sign_off
 
-  proof nothing_is_in_no_lines(sign_off, last_lines)
   Ending { sign_off, max_shown }
 }
 
@@ -62,7 +61,6 @@ pub fn Ending.add(edit self, piece: [u8]) {
   // This is enough for a sign-off that the next piece finishes, and to tell that a line was cut.
   max_held = @max_shown + @sign_off.size + 1
   proof count_goes_on(@dump, @line, piece, @sign_off, max_held, @lines_since)
-  proof line_goes_on(@dump, @line, piece, max_held)
 
   @line.extend(piece)
   @lines_since = count_lines_since(@sign_off, @line, @lines_since)
@@ -73,10 +71,6 @@ pub fn Ending.add(edit self, piece: [u8]) {
 // Fails unless all that was added is a complete dump.
 pub fn Ending.check(self) fails Incomplete {
   claim succeeds == is_complete(@dump, @sign_off)
-
-  prove is_complete(@dump, @sign_off) == (@lines_since < last_lines) by {
-    unfold is_complete(@dump, @sign_off)
-  }
 
   if @lines_since < last_lines { return }
   line = @line.strip_suffix("\n") else @line
@@ -89,7 +83,6 @@ fn count_lines_since(sign_off: [u8], text: [u8], at_first_line: LineCount) -> Li
 
   var end = text.size
   for passed in 0..last_lines {
-    invariant 0 <= end <= text.size
     invariant count_back(sign_off, text, at_first_line, 0)
       == count_back(sign_off, text[..end], at_first_line, passed)
 

@@ -158,10 +158,7 @@ proof fn needs_its_end(start: Archive, whole: Archive) {
   require start.is_sound(), not start.has_ended(), whole.is_whole()
   claim whole.bytes() != start.bytes()
 
-  if whole.bytes() == start.bytes() {
-    frames_line_up(start, whole, start.frames.size)
-    frame_is_there(whole, start.frames.size)
-  }
+  if whole.bytes() == start.bytes() { frames_line_up(start, whole, start.frames.size) }
 }
 
 proof fn frames_line_up(start: Archive, whole: Archive, count: Int) {
@@ -176,22 +173,14 @@ proof fn frames_line_up(start: Archive, whole: Archive, count: Int) {
     frames_line_up(start, whole, i)
     frame_is_there(whole, i)
     prove start.frames == start.frames[..count] + start.frames[count..]
-    flat_map_join(start.frames[..count], start.frames[count..], frame => frame.header + frame.body)
     spec ours = start.frames[i]
     spec theirs = whole.frames[i]
     spec at = start.first(i).bytes().size
     prove ours.is_valid(start.checksum_before(i)) and ours.input.size > 0
-    prove ours.header.size == 16 and theirs.header.size == 16 by {
-      unfold ours.is_valid(start.checksum_before(i))
-      unfold theirs.is_valid(whole.checksum_before(i))
-    }
+    prove ours.header.size == 16 and theirs.header.size == 16
 
-    prove start.first(count).bytes() == start.first(i).bytes() + ours.header + ours.body
     prove start.bytes()[at..at + 16] == ours.header
     prove whole.bytes()[at..at + 16] == theirs.header
-    prove ours.body.size == theirs.body.size and ours.input.size == theirs.input.size by {
-      unfold ours.is_valid(start.checksum_before(i))
-      unfold theirs.is_valid(whole.checksum_before(i))
-    }
+    prove ours.body.size == theirs.body.size and ours.input.size == theirs.input.size
   }
 }

@@ -40,40 +40,11 @@ spec fn count_back(words: [u8], text: [u8], at_first_line: Int, passed: Int) -> 
   count_back(words, text[..start], at_first_line, passed + 1)
 }
 
-proof fn nothing_is_in_no_lines(words: [u8], count: Int) {
-  require words.size > 0
-  decreases count
-  claim every fewer in 0..=count { not is_in_last_lines([], words, fewer) }
-
-  if count > 0 { nothing_is_in_no_lines(words, count - 1) }
-}
-
-// What's held shows where the last line starts, unless that hasn't changed.
-proof fn line_goes_on(dump: [u8], held: [u8], piece: [u8], max_held: Int) {
-  require max_held > 0, is_end_of_last_line(held, dump, max_held)
-
-  spec text = held + piece
-  spec start = line_start(text)
-  claim if start == 0 {
-    line_start(dump + piece) == line_start(dump)
-  } else {
-    start >= held.size and line_start(dump + piece) == dump.size - held.size + start
-  }
-
-  claim is_end_of_last_line(text[max(start, text.size - max_held)..], dump + piece, max_held)
-
-  prove (dump + piece)[dump.size - held.size..] == text
-}
-
 // Words that cross from a line into what's added to it start in the part that's held.
 proof fn contains_across(line: [u8], from: Int, more: [u8], words: [u8]) {
   require 0 <= from <= line.size, from == 0 or from + words.size <= line.size
   claim (line + more).contains(words)
     == (line.contains(words) or (line[from..] + more).contains(words))
-
-  prove every at in 0..line.size + 1 {
-    if appears_at(line, words, at) { appears_at(line + more, words, at) }
-  }
 
   prove every at in 0..line.size + more.size + 1 {
     if appears_at(line[from..] + more, words, at) { appears_at(line + more, words, from + at) }
@@ -107,22 +78,13 @@ proof fn count_back_is_right(
   claim is_in_last_lines(dump + piece, words, count - passed)
     == (count_back(words, held + piece, before, passed) < count)
 
-  line_goes_on(dump, held, piece, max_held)
   spec start = line_start(held + piece)
-  spec whole = dump + piece
   if passed < count {
     if start == 0 {
       spec line = dump[line_start(dump)..]
       contains_across(line, line.size - held.size, piece, words)
-      prove line[line.size - held.size..] == held
-      prove whole[line_start(whole)..] == line + piece
-      prove whole[..line_start(whole)] == dump[..line_start(dump)]
-      prove is_in_last_lines(dump, words, count - passed) == (before < count - passed)
     } else {
       spec earlier = piece[..start - held.size]
-      prove whole[line_start(whole)..] == (held + piece)[start..]
-      prove whole[..line_start(whole)] == dump + earlier
-      prove (held + piece)[..start] == held + earlier
       count_back_is_right(dump, held, earlier, words, max_held, before, passed + 1, count)
     }
   }
