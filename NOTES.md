@@ -25,6 +25,8 @@
 11. With `--expect TEXT`, a dump that doesn't have TEXT in one of its last ten lines never replaces
     my archive, and never gives one that restores.
 12. A dump that does have it there gets the same archive and report with the option as without it.
+13. A dump file whose size or time changes while it's read never gives an archive that restores,
+    however it was opened.
 
 ## Other rules that a user would notice
 - Long identifiers are UUIDs and ULIDs. Hashes, object ids and tokens are counted as hex or base64.
@@ -66,7 +68,7 @@
   an escaped inner layer's groups may shift, if that layer or one around it is broken into lines.
 - A block that packing wouldn't shrink is stored as it is, and the report counts no stretch in it.
 - A file whose size or time changes while it's being read is refused, with exit code 2. That goes
-  for `< dump` too, but not for a pipe, or for standard input that's already partly read.
+  for a file on standard input too, which is read from where it stands. A pipe isn't watched.
 - `-o` replaces an existing file without asking. An output that's the input is refused, even if it's
   reached by a link or a redirection. After `> dump`, though, the shell has already emptied it.
 - A run that's killed leaves a hidden temporary file beside the `-o` file. The next run that writes

@@ -112,7 +112,9 @@ fn restore(from: Path?, to: Path?) {
 
 // A pipe or a terminal isn't watched, since what it has given can't change.
 type Input { reader: io.Reader, watched: WatchedFile? = none }
-type WatchedFile { file: io.File, when_opened: io.Stat }
+
+// Standard input has no `file` if it's partly read, or is open for writing too.
+type WatchedFile { file: io.File?, when_opened: io.Stat }
 
 fn open_input(input: Path?, output: Path?) -> Input {
   claim if succeeds { would_overwrite(input, output) returned false }
@@ -121,12 +123,18 @@ fn open_input(input: Path?, output: Path?) -> Input {
     fail cli.invalid("unwrap", "the output would replace the input")
   }
 
-  opened = if input is some(path) { io.open(path) } else { io.open_stdin() }
-  file = take opened else return Input { reader: io.stdin() }
-  when_opened = file.stat()
-  if when_opened.kind is not :file { return Input { reader: file.into_reader() } }
-  Input { reader: file.reader(), watched: WatchedFile { file, when_opened } }
+  file = if input is some(path) { io.open(path) } else { io.open_stdin() }
+  if stat_of(file) is some(when_opened) and when_opened.kind is :file {
+    reader = file?.reader() else io.stdin()
+    return Input { reader, watched: WatchedFile { file, when_opened } }
+  }
+
+  stream = take file else return Input { reader: io.stdin() }
+  Input { reader: stream.into_reader() }
 }
+
+// /dev/stdin leads to the file that's open, even once that's renamed or removed.
+fn stat_of(input: io.File?) -> io.Stat? { input?.stat() else io.stat("/dev/stdin") }
 
 // A standard stream may be redirected to a file. One terminal or socket can safely be both.
 fn would_overwrite(input: Path?, output: Path?) -> Bool {
@@ -136,13 +144,14 @@ fn would_overwrite(input: Path?, output: Path?) -> Bool {
 }
 
 // Appends input to `buffer` until it has `size` bytes, or the input ends. A file that has changed
-// since it was opened fails in place of ending, so that its archive never gets an end block.
+// since it was opened fails, so that a dump gets no end block, and an archive isn't called damaged.
 fn Input.fill(edit self, edit buffer: List<u8>, size: Size) {
   claim (old buffer).is_prefix_of(buffer) and buffer.size <= max(size, old buffer.size)
 
   // Coming up short is taken for the end of the input, so it mustn't happen at any other time.
-  claim if succeeds and buffer.size < size {
-    last io.Reader.fill returned 0 and Input.check_unchanged returned _
+  claim if succeeds and buffer.size < size { last io.Reader.fill returned 0 }
+  claim if succeeds {
+    after io.Reader.fill returned _ { Input.check_unchanged returned _ }
   }
 
   // What's appended is the input's next bytes, with none skipped or repeated.
@@ -156,11 +165,13 @@ fn Input.fill(edit self, edit buffer: List<u8>, size: Size) {
   while buffer.size < size {
     invariant @reader.position() == start + buffer.size - old buffer.size
 
-    if @reader.fill(1) == 0 { return @check_unchanged() }
+    if @reader.fill(1) == 0 { break }
     count = min(@reader.buffered().size, size - buffer.size)
     buffer.extend(@reader.buffered()[..count])
     @reader.skip(count)
   }
+
+  @check_unchanged()
 }
 
 spec fn is_at(part: [u8], whole: [u8], start: Int) -> Bool {
@@ -168,7 +179,7 @@ spec fn is_at(part: [u8], whole: [u8], start: Int) -> Bool {
 }
 
 fn Input.check_unchanged(self) {
-  if @watched is some(watched) and watched.file.stat() != watched.when_opened {
-    fail watched.file.error(:changed)
+  if @watched is some(watched) and stat_of(watched.file) != watched.when_opened {
+    fail io.Error { path: @reader.name, reason: :changed }
   }
 }
