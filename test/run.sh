@@ -24,6 +24,9 @@ expect_exit 0 "$PROGRAM" restore archive
 cmp dump out
 cat dump | "$PROGRAM" pack 2> err | "$PROGRAM" restore | cmp dump -
 
+"$PROGRAM" pack dump > merged 2>&1
+cmp archive merged
+
 head -c 1000 archive > short
 expect_exit 1 "$PROGRAM" restore short -o back
 expect_text err 'cut short'
