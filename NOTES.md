@@ -27,6 +27,7 @@
 12. A dump that does have it there gets the same archive and report with the option as without it.
 13. A dump file whose size or time changes while it's read never gives an archive that restores,
     however it was opened.
+14. The report never ends up in my archive.
 
 ## Other rules that a user would notice
 - Long identifiers are UUIDs and ULIDs. Hashes, object ids and tokens are counted as hex or base64.

@@ -68,8 +68,10 @@ fn run(command: Command) {
   match command {
     :pack(options) => {
       sign_off = options.sign_off.map(text => read_sign_off(text))
-      counts = pack(command.input(), options.output?.path(), sign_off)
-      if not options.quiet { io.print_error(counts.text().trim_end()) }
+      output = options.output?.path()
+      is_quiet = options.quiet or report_would_spoil(output)
+      counts = pack(command.input(), output, sign_off)
+      if not is_quiet { io.print_error(counts.text().trim_end()) }
     }
     :restore(options) => restore(command.input(), options.output?.path())
   }
@@ -86,6 +88,11 @@ fn Command.input(self) -> Path? {
 fn read_sign_off(text: cli.AnyText) -> SignOff {
   SignOff.of(system.raw_name_bytes(text.text()))
     else fail cli.invalid("unwrap", "--expect needs one line of text that isn't empty")
+}
+
+// Standard error joins the archive after 2>&1, or under nohup. A terminal keeps neither.
+fn report_would_spoil(output: Path?) -> Bool {
+  not Terminal.is_terminal(:error) and io.is_same_file(output else "/dev/stdout", "/dev/stderr")
 }
 
 fn pack(from: Path?, to: Path?, sign_off: SignOff?) -> Report {
