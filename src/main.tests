@@ -3,7 +3,7 @@ import codec
 import file_details
 import server/scenarios {
   CommandResult, check_all_or_nothing, check_concurrent, main_host, read_file, read_file_bytes,
-  run_command, write_file,
+  run_command, start_command, write_file,
 }
 import sim
 
@@ -237,6 +237,31 @@ test "whenever a run is killed, all that it has made is private" with scenarios 
     // The next run leaves only its output.
     expect run_command(command).exit_code == 0
     expect modes_of_new_files(old_names) == [0o600]
+  })
+}
+
+// Calls `meanwhile` once the run is waiting for its input.
+fn run_with_late_input(command: Str, input: [u8], meanwhile: fn()) -> CommandResult {
+  process = start_command(command)
+  expect process.wait_for_exit(1s) is none
+  meanwhile()
+  process.type_bytes(input)
+  process.close_input()
+  exit_code = process.wait_for_exit(1m) else panic("the run didn't end")
+  CommandResult { exit_code, stdout: process.stdout(), stderr: process.stderr() }
+}
+
+fn mode_changed(name: Str) -> CommandResult {
+  stderr = "unwrap: \"{name}\": its mode changed during the run, so it wasn't replaced\n"
+  CommandResult { exit_code: 2, stderr }
+}
+
+test "an archive that's made private during a run stays private" with scenarios {
+  with_tool(() => {
+    file_details.chmod("kept", 0o644)
+    result = run_with_late_input("pack -o kept", "secret", () => file_details.chmod("kept", 0o600))
+    expect mode_of("kept") == 0o600 and read_file("kept") == "last night's"
+    expect result == mode_changed("kept")
   })
 }
 
