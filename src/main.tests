@@ -265,6 +265,43 @@ test "an archive that's made private during a run stays private" with scenarios 
   })
 }
 
+test "a change to any bit of the output's mode is kept, and refuses the run" with scenarios {
+  (command, name) = (each("pack -q", "restore"), each("kept", "link"))
+  mode = 0o640 ^ (1 << each(0..12))
+  with_tool(() => {
+    file_details.make_symlink("kept", "link")
+    file_details.chmod("kept", 0o640)
+    input = saved_archive()
+    old_names = io.list_names(".")
+    expect run_with_late_input("{command} -o {name}", input, () => file_details.chmod("kept", mode))
+      == mode_changed(name)
+    expect mode_of("kept") == mode and io.list_names(".") == old_names
+    expect read_file("kept") == "last night's"
+  })
+}
+
+test "a changed mode is reported before an incomplete dump or a damaged archive" with scenarios {
+  command = "{each("pack --expect done", "restore")} -o kept"
+  with_tool(() => {
+    expect run_with_late_input(command, "UNWRAP", () => file_details.chmod("kept", 0o640))
+      == mode_changed("kept")
+  })
+}
+
+test "a run goes on if its output's mode is put back, or that file comes or goes" with scenarios {
+  with_tool(() => {
+    file_details.chmod("kept", 0o640)
+    put_back = run_with_late_input("pack -q -o kept", dump, () => {
+      for mode in [0o600, 0o640] { file_details.chmod("kept", mode) }
+    })
+
+    expect put_back == CommandResult {} and mode_of("kept") == 0o640
+    expect run_with_late_input("pack -q -o other", dump, () => io.remove("other")).exit_code == 0
+    expect run_with_late_input("pack -q -o new", dump, () => write_file("new", "")).exit_code == 0
+    for name in ["kept", "other", "new"] { expect run_command("restore {name}").stdout == dump }
+  })
+}
+
 test "the report, worked by hand" with scenarios {
   // The last field is the base64 of 32 hex digits.
   row = [
