@@ -81,3 +81,6 @@
 - An incomplete dump's last line is shown without its LF, and may be empty. Tabs and printable UTF-8
   are shown as they are, and any other byte, such as a CR, as `\xhh`.
 - A dump that can't be read, or that changes while it's read, exits with 2 even if it's incomplete.
+- A changed mode exits with 2 even if the dump is incomplete or the archive is damaged.
+- Only a file that `-o` replaces has its mode compared, and not a pipe, a device, `/dev/stdout` or
+  `/dev/fd/3`. A file that's made or removed during the run doesn't stop it.

@@ -1,5 +1,6 @@
 // The command line. This is the only module that touches files and streams.
 import cli
+import file_details
 import io
 import system
 import ./archive
@@ -52,6 +53,7 @@ fn main() -> u8 {
         io.print_error("unwrap: {incomplete.message()}")
         exit_incomplete
       }
+      ModeChanged(changed) => io.report(exit_trouble, "unwrap: {changed.message()}")
       io.Error(error) => io.report(exit_trouble, "unwrap: {error}")
       cli.Error(error) => cli.report(error)
     }
@@ -64,6 +66,7 @@ fn run(command: Command) {
   // A file only changes by being replaced whole, and only after the input is known to be another.
   claim never uses files except [files.read, io.save_or_print]
   claim before io.save_or_print(output, _) { open_input(command.input(), output) returned _ }
+  claim never uses io.save_or_print except [write_output]
 
   match command {
     :pack(options) => {
@@ -100,7 +103,7 @@ fn pack(from: Path?, to: Path?, sign_off: SignOff?) -> Report {
   claim before archive.pack(sign_off: given) { given == sign_off }
 
   var input = open_input(from, to), counts = Report {}
-  io.save_or_print(to, write => {
+  write_output(to, write => {
     counts =
       archive.pack((edit buffer, size) => input.fill(edit buffer, size), write, sign_off: sign_off)
   })
@@ -112,9 +115,42 @@ fn restore(from: Path?, to: Path?) {
   claim if succeeds { archive.restore never failed }
 
   var input = open_input(from, to)
-  io.save_or_print(to, write => {
+  write_output(to, write => {
     archive.restore((edit buffer, size) => input.fill(edit buffer, size), write)
   })
+}
+
+type ModeChanged { path: Path }
+
+fn ModeChanged.message(self) -> LogLine {
+  name = system.unquoted_line(@path.display())
+  "\"{name}\": its mode changed during the run, so it wasn't replaced"
+}
+
+// A save gives the new file the mode that the old one had at first, which would undo a later chmod.
+fn write_output<E>(to: Path?, fill: fn(fn([u8]) fails io.Error) fails E | io.Error) {
+  mode = mode_to_keep(to)
+  io.save_or_print(to, write => {
+    fill(write) catch failure {
+      check_mode(to, mode)
+      fail failure
+    }
+
+    check_mode(to, mode)
+  })
+}
+
+// A stream is written in place, even if it's redirected to a file, so it keeps its mode by itself.
+fn mode_to_keep(output: Path?) -> Int? {
+  path = try output
+  if ["/dev/std", "/dev/fd/"].any(streams => path.display().starts_with(streams)) { return none }
+  metadata = try file_details.metadata(path, follow: true)
+  if metadata.kind is :file { metadata.mode } else { none }
+}
+
+fn check_mode(output: Path?, at_first: Int?) {
+  (some(path), some(mode)) = (output, at_first) else return
+  if mode_to_keep(path) is some(now) and now != mode { fail ModeChanged { path } }
 }
 
 // A pipe or a terminal isn't watched, since what it has given can't change.

@@ -63,6 +63,15 @@ def keeps_an_old_mode(command, contents, umask):
         assert mode_of(folder / "old") == mode and (folder / "old").read_bytes(), case
 
 
+def lets_a_stream_change_its_mode(command, contents, target):
+    folder = new_folder()
+    line = f'"$PROGRAM" {command} {target}'
+    with subprocess.Popen(line, shell=True, cwd=folder, umask=0, stdin=subprocess.PIPE) as run:
+        run.stdin.write(contents)  # This is more than a pipe holds, so the run has begun.
+        (folder / "out").chmod(0o600)
+    assert run.returncode == 0 and mode_of(folder / "out") == 0o600, line
+
+
 def leaves_a_private_file_if_killed(command, contents, umask):
     folder = new_folder()
     arguments = [PROGRAM, command, "-o", "new"]
@@ -88,3 +97,7 @@ for (command, contents), umask in itertools.product(inputs_for(b"row\n"), UMASKS
 several_blocks = random.Random(1).randbytes(40_000_000)
 for (command, contents), umask in itertools.product(inputs_for(several_blocks), UMASKS):
     leaves_a_private_file_if_killed(command, contents, umask)
+
+streams = ["> out", "-o /dev/stdout > out", "-o /dev/fd/3 3> out"]
+for (command, contents), target in itertools.product(inputs_for(several_blocks[:2**21]), streams):
+    lets_a_stream_change_its_mode(command, contents, f"{target} 2> /dev/null")
