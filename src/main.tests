@@ -147,10 +147,34 @@ test "a near miss or an empty dump is incomplete, and makes no file" with scenar
   })
 }
 
-test "a long last line is shown whole" with scenarios {
-  line = "(1,'ann'),".repeat(500)
+test "a refusal shows only the last 200 bytes of a longer line" with scenarios {
+  whole = "BEGIN;\nCOMMIT; -- {"note ".repeat(200)}\n"
+  row = "7,ann@example.com,{"0123456789".repeat(18)}0Z"
+  fields = "{",x".repeat(99)}Z"
+  last_lines: List<(Text, Text)> = [
+    ("{row}\n", row),
+    ("#{row}\n", "...{row}"),
+    ("café{fields}", "...\\xa9{fields}"),
+    ("{"\u{1}".repeat(299)}Z", "...{`\x01`.repeat(199)}Z"),
+  ]
+
+  command = "pack --expect 'COMMIT;' -o nightly.unw"
   with_tool(() => {
-    expect run_command("pack --expect done -o kept", input: "{dump}{line}") == incomplete(line)
+    packed = run_command(command, input: whole)
+    expect packed.exit_code == 0 and packed.stdout == "" and packed.stderr.contains("wasted")
+    for (line, shown) in last_lines {
+      expect run_command("{command} -q", input: "BEGIN;\n{line}") == incomplete(shown)
+    }
+
+    expect run_command("restore nightly.unw") == CommandResult { stdout: whole }
+  })
+}
+
+test "a sign-off may be longer than what a refusal shows" with scenarios {
+  sign_off = "-- Dump completed {"=".repeat(232)}"
+  with_tool(() => {
+    expect run_command("pack -q --expect '{sign_off}' -o long.unw", input: "BEGIN;\n{sign_off}\n")
+      == CommandResult {}
   })
 }
 
