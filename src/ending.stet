@@ -72,6 +72,13 @@ pub fn Ending.add(edit self, piece: [u8]) {
 pub fn Ending.check(self) fails Incomplete {
   claim succeeds == is_complete(@dump, @sign_off)
 
+  // A refusal gives away only a little of the dump, which is the end of its last line.
+  claim if fails Incomplete(refusal) {
+    refusal.last_line.size <= 200
+      and refusal.last_line == last_line_of(@dump).last_items(@max_shown)
+      and refusal.is_cut == (refusal.last_line.size < last_line_of(@dump).size)
+  }
+
   if @lines_since < last_lines { return }
   line = @line.strip_suffix("\n") else @line
   fail Incomplete { last_line: line.last_items(@max_shown), is_cut: line.size > @max_shown }

@@ -11,6 +11,10 @@ spec fn line_start(dump: [u8]) -> Int {
   if dump.is_empty() { 0 } else { (dump[..dump.size - 1].find_last('\n') else -1) + 1 }
 }
 
+spec fn last_line_of(dump: [u8]) -> [u8] {
+  dump[line_start(dump)..dump.size - Int(dump.last() == '\n')]
+}
+
 spec fn is_in_last_lines(dump: [u8], words: [u8], count: Int) -> Bool {
   decreases count
 
