@@ -1,11 +1,5 @@
 # Notes
 
-## Open questions
-- **How much of a huge last line should `--expect` show?** One line can be the whole dump, and a pipe
-  can't be read twice, so showing all of it would break rule 5. A line of up to 8 MB, which is a
-  block, is shown whole. A longer one is shown as `...` and its last 8 MB. TEXT is still found
-  anywhere in a line of any length.
-
 ## Rules that must always hold
 1. I get my dump back byte for byte, whatever is in it, odd padding and uneven lines included, and
    with every escape spelled as it was.
@@ -28,6 +22,7 @@
 13. A dump file whose size or time changes while it's read never gives an archive that restores,
     however it was opened.
 14. The report never ends up in my archive.
+15. A refusal by `--expect` never shows more than 200 bytes of my dump.
 
 ## Other rules that a user would notice
 - Long identifiers are UUIDs and ULIDs. Hashes, object ids and tokens are counted as hex or base64.
@@ -79,7 +74,7 @@
 - `--expect` takes the next argument as TEXT even if it starts with a dash, as `-- Dump completed`
   does. TEXT needn't be UTF-8. If the option is given twice, the last one counts.
 - An incomplete dump's last line is shown without its LF, and may be empty. Tabs and printable UTF-8
-  are shown as they are, and any other byte, such as a CR, as `\xhh`.
+  are shown as they are, and any other byte, such as a CR or part of a cut character, as `\xhh`.
 - A dump that can't be read, or that changes while it's read, exits with 2 even if it's incomplete.
 - A changed mode exits with 2 even if the dump is incomplete or the archive is damaged.
 - Only a file that `-o` replaces has its mode compared, and not a pipe, a device, `/dev/stdout` or

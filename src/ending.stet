@@ -3,13 +3,15 @@
 // A line ends at LF, empty lines count, and any bytes after the last LF are one more line.
 part proofs/ending
 
-import ./block
-
 pub type SignOff = List<u8> where not it.is_empty() and not it.has('\n')
 
 // The sign-off has to be in one of this many last lines.
 const last_lines = 10
 type LineCount = Int where 0 <= it <= last_lines
+
+// A refusal may end up in mail or in a log, so it shows little of the dump.
+const max_shown_bytes = 200
+type ShownSize = Int where 0 <= it <= max_shown_bytes
 
 pub spec fn is_complete(dump: [u8], sign_off: [u8]) -> Bool {
   opaque
@@ -40,7 +42,7 @@ fn is_printable(char: Char) -> Bool { char == '\t' or not char.is_unsafe_to_prin
 
 pub type Ending {
   pub readonly sign_off: SignOff,
-  max_shown: block.BlockSize,  // One line can be the whole dump, so only its end is held.
+  max_shown: ShownSize,  // One line can be the whole dump, so only its end is held.
   line: List<u8> = [],  // The end of the last line so far, with its LF if it has one.
   lines_since: LineCount = last_lines,  // How many follow the latest one that has the sign-off.
   pub readonly dump: ProofOnly<List<u8>> = proof_only([]),  // All that has been added.
@@ -48,7 +50,7 @@ pub type Ending {
   claim is_end_of_last_line(@line, @dump, @max_shown + @sign_off.size + 1)
   claim is_count_since(@lines_since, @dump, @sign_off)
 
-pub fn Ending.new(take sign_off: SignOff, max_shown: block.BlockSize = block.max_size) -> Ending {
+pub fn Ending.new(take sign_off: SignOff, max_shown: ShownSize = max_shown_bytes) -> Ending {
   claim result.dump.is_empty() and result.sign_off == sign_off
 
   Ending { sign_off, max_shown }

@@ -47,11 +47,13 @@ dump = b" " * (BLOCK - 3) + b"-- all done --\n" + rows
 accepts(dump, "-- all done --")
 refuses(dump + b"x", "-- all done --", b"x")
 
-# A line is shown whole up to a block's size, and is searched whole at any size.
+# A line is shown whole up to 200 bytes, and is searched whole at any size.
 text = rng.randbytes(BLOCK // 2).hex().encode()
-refuses(rows + text + b"\n", "done", text)
-refuses(rows + b"x" + text, "done", b"..." + text)
+refuses(rows + text[:200] + b"\n", "done", text[:200])
+refuses(rows + text + b"\n", "done", b"..." + text[-200:])
+refuses(rows + b"x" + text, "done", b"..." + text[-200:])
+refuses(bytes(20_000_000), "done", b"..." + rb"\x00" * 200)
 accepts(b"done" + text * 5, "done")
 
 # This would take minutes if the search were quadratic.
-refuses(b"a" * 2 * BLOCK, "a" * 50_000 + "b" + "a" * 50_000, b"..." + b"a" * BLOCK)
+refuses(b"a" * 2 * BLOCK, "a" * 50_000 + "b" + "a" * 50_000, b"..." + b"a" * 200)

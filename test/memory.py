@@ -64,7 +64,7 @@ def through_files():
 
 
 def one_long_line():
-    """--expect can't hold the whole line, and each byte that it shows takes four to escape."""
+    """--expect can't hold the whole line."""
     with open("dump", "wb") as dump:
         dump.truncate(DUMP_SIZE)
     arguments = ["pack", "--expect", "done", "dump", "-o", "archive"]
