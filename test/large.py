@@ -54,6 +54,18 @@ size, _ = round_trip(base64.b16encode(base64.b64encode(rng.randbytes(BLOCK))))
 assert size < BLOCK + 500, size
 
 
+def in_lines(digits, width):
+    return b"".join(digits[at : at + width] + b"\n" for at in range(0, len(digits), width))
+
+
+# It keeps its inner layer even if its lines split its groups of digits.
+picture = rng.randbytes(9_000_000)
+for digits in [base64.b64encode(picture.hex().encode()), base64.b64encode(picture).hex().encode()]:
+    for width in [17, 75, 76, 78, 5_000_001, 9_000_001]:
+        size, _ = round_trip(in_lines(digits, width))
+        assert size < 9_001_000, (width, size)
+
+
 def as_php(digits):
     return digits.replace(b"/", rb"\/")
 
