@@ -274,6 +274,84 @@ test "so does one in an inner layer" {
   expect values_in_blocks(dump, dump.size * 2 / 3 + each(0, 1, 300, 601)) == picture
 }
 
+// The layers around a picture, from the inside out. Their first line is sure to be recognized.
+table Nesting   | layers: Str {
+  hex           | "hex"
+  base64        | "base64"
+  base64_url    | "base64url"
+  hex_in_base64 | "hex base64"
+  base64_in_hex | "base64 hex"
+  three_deep    | "base64 hex base64"
+}
+
+const line_breaks = ["\n", "\r\n", "\n ", `\n`, `\\r\\n`, "%0A", "%0d%0a", "\r\n                "]
+
+// The first line may be shorter, as it is after a field's name.
+data Lines { extra_width: u8, first_extra_width: u8?, line_break: u8, escaping: Escaping? }
+
+fn Lines.of(self, nesting: Nesting, picture: [u8]) -> List<u8> {
+  var digits = copy picture
+  for layer in nesting.layers.words() {
+    digits = match layer {
+      "hex" => codec.hex(digits).into_bytes()
+      "base64" => codec.base64(digits).into_bytes()
+      else => codec.base64_url(digits).into_bytes()
+    }
+  }
+
+  width = 16 + Int(@extra_width)
+  first_width = min(width, 16 + Int(@first_extra_width else @extra_width))
+  for line in digits.split_off(first_width).chunks(width) {
+    digits.extend(line_breaks[@line_break % line_breaks.size])
+    digits.extend(line)
+  }
+
+  @escaping?.of(digits) else digits
+}
+
+// Its base64 starts with MZzo over and over.
+fn recognizable(rest: [u8]) -> List<u8> {
+  concat([codec.from_base64("MZzo".repeat(64)) else panic("the sample isn't base64"), rest])
+}
+
+test "a value in regular lines unwraps as it does in one block, wherever its blocks end" (
+  lines: Lines,
+  nesting: Nesting,
+  seed: u8,
+  before_the_end: u16,
+) {
+  value = lines.of(nesting, recognizable(noise(20_000, seed)))
+  dump = concat([" ".repeat(20_000 - Int(before_the_end) % 20_000), value])
+  expect values_in_blocks(dump, 20_000) == values_in_blocks(dump, dump.size + 1)
+}
+
+test "so does one whose first lines, or a break between them, have a block's end" {
+  picture = recognizable(noise(300))
+  lines = Lines {
+    extra_width: 59,
+    first_extra_width: 5,
+    line_break: u8(each(0..8)),
+    escaping: none,
+  }
+
+  dump = concat([" ".repeat(600), lines.of(:base64, picture)])
+  for block_size in 600..=dump.size { expect values_in_blocks(dump, block_size) == picture }
+}
+
+test "so does one with a flat area at a block's end, which wouldn't be recognized by itself" {
+  (nesting, flat) = each((Nesting.base64, u8(0xff)), (Nesting.hex, u8(0)))
+  picture = recognizable(concat([noise(15_000), List.filled(9000, flat), noise(1000)]))
+  lines = Lines {
+    extra_width: u8(each(1..12)),
+    first_extra_width: none,
+    line_break: 0,
+    escaping: none,
+  }
+
+  dump = lines.of(nesting, picture)
+  expect values_in_blocks(dump, dump.size * 9 / 10) == picture
+}
+
 test "what only starts like an escape doesn't move a block's end" {
   text = "{" ".repeat(20)}q83vEjRWeJCrze8SNFZ{each("%zz", "&amp;")}"
   expect boundary.cut_point(text, 40) == 40
