@@ -58,7 +58,9 @@
 - A value that's picked up in the middle of a group of digits still shrinks, but its inner layers
   and its copies are missed. That can follow a first line of under 16 digits, two such lines in a
   row, or a prefix such as `photo_` on base64. So can a block's end, inside an inner layer.
-- Padding, a UUID's dashes and the line breaks inside a stretch count as waste.
+- A value in regular lines of 16 or more digits keeps its groups across a block's end, even if its
+  first line is shorter. If its lines are all uneven, the block ends at a line's start.
+ dashes and the line breaks inside a stretch count as waste.
 - Escapes add two bytes to a description, so a very short token with one `\/` may stay as text.
 - An escaped value that crosses a block's end keeps its groups whole wherever a plain one would. But
   an escaped inner layer's groups may shift, if that layer or one around it is broken into lines.

@@ -334,8 +334,8 @@ test "so does one whose first lines, or a break between them, have a block's end
     escaping: none,
   }
 
-  dump = concat([" ".repeat(600), lines.of(:base64, picture)])
-  for block_size in 600..=dump.size { expect values_in_blocks(dump, block_size) == picture }
+  dump = concat([" ".repeat(1000), lines.of(:base64, picture)])
+  for block_size in 1000..=dump.size { expect values_in_blocks(dump, block_size) == picture }
 }
 
 test "so does one with a flat area at a block's end, which wouldn't be recognized by itself" {

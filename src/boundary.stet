@@ -1,14 +1,17 @@
 // Chooses where a block ends. A cut inside a group of digits would shift every byte after it, which
 // hides both inner layers and repeats.
 import ./base64
-import ./description { Alphabet }
+import ./description { Alphabet, Layout }
 import ./escape
 import ./hex
 import ./matcher
-import ./scanner { run_characters }
+import ./scanner { Found, run_characters }
 
 // It takes this many more bytes to tell whether a block's last byte starts an escape.
-pub const lookahead = escape.max_size - 1
+const escape_lookahead = escape.max_size - 1
+
+// This many show whether a value goes on, and how the scanner will judge the next block's start.
+pub const lookahead = (scanner.head_size + 1) * escape.max_size
 
 // Cutting a multiple of 4^4 digits from a value's start keeps the groups whole in four layers, if
 // each starts where the one around it does.
@@ -20,7 +23,7 @@ type Step = Int where 4 <= it <= whole_groups
 // Each layer of base64 can use only about a third of the cuts that the one inside it offers.
 const max_cuts = 256
 
-// Says where to end a block of at most `limit` bytes, given those and the next few.
+// Says where to end a block of at most `limit` bytes, given those and the `lookahead` after them.
 pub simd fn cut_point(text: [u8], limit: Size) -> Size {
   require 0 < limit <= text.size <= matcher.max_input
 
@@ -30,7 +33,14 @@ pub simd fn cut_point(text: [u8], limit: Size) -> Size {
 
   end = between_characters(text, limit)
   run_start = scanner.start_of_run(text[..end], end)
+  cut = cut_by_last_run(text, run_start, end, limit)
+  value = scanner.stretch_across(text, cut) else return cut
+  if not is_one_value_in_lines(value.layout) { return cut }
+  last_recognized(text, cuts_in_lines(text[..value.end], value), value.layout, limit) else cut
+}
 
+// The last run goes from `run_start` to `end`, which is at `limit` or just before it.
+inline fn cut_by_last_run(text: [u8], run_start: Size, end: Size, limit: Size) -> Size {
   // An escape such as \n or %2C goes into the next block whole, or its end would pass for digits.
   is_in_escape =
     text[..run_start].ends_with(`\`) or scanner.end_of_code(text, run_start) is not none
@@ -40,6 +50,53 @@ pub simd fn cut_point(text: [u8], limit: Size) -> Size {
   // The last run is too long to leave for the next block.
   cut = cuts_in_run(text[..end], run_start, whole_groups).last() else end
   if cut > limit / 2 { cut } else { limit }
+}
+
+// A column of values is found as one stretch too, but is best cut between them. It's told by its
+// uneven lines. If there are too few to tell by, it only matters whether they split groups.
+fn is_one_value_in_lines(layout: Layout) -> Bool {
+  layout.lines.any(run => run.count > 1 or (layout.lines.size <= 2 and run.width % 4 != 0))
+}
+
+// Returns a value's start, and each place that's a multiple of `whole_groups` digits into it, even
+// inside a line. The last is left out, as it may leave too few digits to find an inner layer in.
+simd fn cuts_in_lines(text: [u8], value: Found) -> List<Size> {
+  proved require value.start <= text.size
+
+  line_break = value.layout.line_break
+  var cuts: List<Size> = [value.start], at = value.start, left: Size = whole_groups
+  loop {
+    decreases text.size - at
+
+    digits = escape.skip(text, at, run_characters, left)
+    if digits.width == 0 { break }
+    at = digits.end + if text[digits.end..].starts_with(line_break) { line_break.size } else { 0 }
+    left -= digits.width
+    if left == 0 {
+      cuts.push(at)
+      left = whole_groups
+    }
+  }
+
+  if cuts.size > 1 { _ = cuts.pop() }
+  cuts
+}
+
+// Returns the last cut at which the scanner will pick the value up again. If it missed a short or
+// flat first line, it would start on a later one, perhaps in the middle of a group.
+fn last_recognized(text: [u8], cuts: [Size], layout: Layout, limit: Size) -> Size? {
+  proved require limit <= text.size
+  claim if result is some(cut) { limit / 2 < cut <= limit }
+
+  for cut in reverse cuts {
+    if not (limit / 2 < cut <= limit) { continue }
+    rest = scanner.next(text[cut..].first_items(lookahead), 0) else continue
+    if rest.start == 0 and (rest.layout.alphabet is :hex) == (layout.alphabet is :hex) {
+      return cut
+    }
+  }
+
+  none
 }
 
 // Returns the last places at which the run that ends `text` can be cut, which are a multiple of
@@ -101,7 +158,7 @@ simd fn inner_widths(digits: [u8], alphabet: Alphabet, step: Step) -> List<Size>
     return []
   }
 
-  inner = bytes[..between_characters(bytes, max(bytes.size - lookahead, 0))]
+  inner = bytes[..between_characters(bytes, max(bytes.size - escape_lookahead, 0))]
   cuts = cuts_in_run(inner, scanner.start_of_run(inner, inner.size), inner_step)
   if is_hex { return cuts.map(cut => 2 * cut) }
   cuts.filter(cut => cut % 3 == 0).map(cut => cut / 3 * 4)

@@ -35,7 +35,7 @@ const word_characters = ascii_set_where(c => not separators.has(c))
 const hex_marks = [`\x`, "X'", "x'"]
 
 // A run is judged by this much of its start.
-const head_size = 256
+pub const head_size = 256
 
 // If nothing is found there, the next head starts this far back. That takes in an identifier which
 // the last one cut short, and is a whole number of base64's groups.
@@ -95,6 +95,29 @@ pub simd fn next(text: [u8], from: Size) -> Found? {
     if found is not none { return found }
     at = end_of_code(text, head.start) else next_head(text, head)
   }
+}
+
+// Returns the stretch that has bytes on both sides of `at`.
+pub simd fn stretch_across(text: [u8], at: Size) -> Found? {
+  proved require at <= text.size <= matcher.max_input
+  claim if result is some(found) { found.start < at < found.end <= text.size }
+
+  var from = at
+  while from >= 64 and text[from - 64..from].count(c => can_be_in_stretch(c)) == 64 { from -= 64 }
+  while from > 0 and can_be_in_stretch(text[from - 1]) { from -= 1 }
+  loop {
+    decreases text.size - from
+
+    found = try next(text, from)
+    if found.start >= at { return none }
+    if found.end > at { return found }
+    from = found.end
+  }
+}
+
+// Padding is left out, since no digit follows it.
+inline fn can_be_in_stretch(c: u8) -> Bool {
+  is_run_character(c) | is_escape_punctuation(c) | (c == '\n') | (c == '\r') | (c == ' ')
 }
 
 inline fn next_head(text: [u8], head: Span) -> Size {
