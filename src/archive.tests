@@ -338,6 +338,13 @@ test "so does one whose first lines, or a break between them, have a block's end
   for block_size in 1000..=dump.size { expect values_in_blocks(dump, block_size) == picture }
 }
 
+test "so does one whose escapes make the rest of a line as long as a whole one" {
+  picture = recognizable(noise(20_000, 0))
+  escaping = Escaping { plus: 0, slash: 7, equals: 0 }
+  lines = Lines { extra_width: 1, first_extra_width: none, line_break: 0, escaping }
+  expect values_in_blocks(lines.of(:base64, picture), 20_000) == picture
+}
+
 test "so does one with a flat area at a block's end, which wouldn't be recognized by itself" {
   (nesting, flat) = each((Nesting.base64, u8(0xff)), (Nesting.hex, u8(0)))
   picture = recognizable(concat([noise(15_000), List.filled(9000, flat), noise(1000)]))
@@ -350,6 +357,11 @@ test "so does one with a flat area at a block's end, which wouldn't be recognize
 
   dump = lines.of(nesting, picture)
   expect values_in_blocks(dump, dump.size * 9 / 10) == picture
+}
+
+test "a column of values is cut between two of them" {
+  dump = [500, 901, 700, 1203, 800].map(size => codec.hex(noise(size))).join("\n")
+  expect boundary.cut_point(dump, 6000) == 2 * (500 + 901 + 700) + 3
 }
 
 test "what only starts like an escape doesn't move a block's end" {

@@ -34,9 +34,8 @@ pub simd fn cut_point(text: [u8], limit: Size) -> Size {
   end = between_characters(text, limit)
   run_start = scanner.start_of_run(text[..end], end)
   cut = cut_by_last_run(text, run_start, end, limit)
-  value = scanner.stretch_across(text, cut) else return cut
-  if not is_one_value_in_lines(value.layout) { return cut }
-  last_recognized(text, cuts_in_lines(text[..value.end], value), value.layout, limit) else cut
+  if not scanner.may_be_in_lines(text, run_start) { return cut }
+  cut_in_lines(text, cut, limit) else cut
 }
 
 // The last run goes from `run_start` to `end`, which is at `limit` or just before it.
@@ -52,6 +51,26 @@ inline fn cut_by_last_run(text: [u8], run_start: Size, end: Size, limit: Size) -
   if cut > limit / 2 { cut } else { limit }
 }
 
+// Returns a better cut, if `cut` is inside a value that's broken into lines.
+fn cut_in_lines(text: [u8], cut: Size, limit: Size) -> Size? {
+  proved require cut <= limit <= text.size <= matcher.max_input
+  claim if result is some(better) { limit / 2 < better <= limit }
+
+  // Blocks are cut on one core, so a value that fills a block is only scanned at its start.
+  if scanner.next(text.first_items(lookahead), 0) is some(head)
+      and head.layout.lines.last() is some(run)
+      and run.count > 1 {
+    cuts = cuts_in_lines(text, head)
+    if cuts.any(each => each > limit) and last_recognized(text, cuts, head, limit) is some(better) {
+      return better
+    }
+  }
+
+  value = try scanner.stretch_across(text, cut)
+  if not is_one_value_in_lines(value.layout) { return none }
+  last_recognized(text, cuts_in_lines(text[..value.end], value), value, limit)
+}
+
 // A column of values is found as one stretch too, but is best cut between them. It's told by its
 // uneven lines. If there are too few to tell by, it only matters whether they split groups.
 fn is_one_value_in_lines(layout: Layout) -> Bool {
@@ -64,14 +83,29 @@ simd fn cuts_in_lines(text: [u8], value: Found) -> List<Size> {
   proved require value.start <= text.size
 
   line_break = value.layout.line_break
+  width = value.layout.lines.last()?.width else 0
+  if width == 0 { return [] }
   var cuts: List<Size> = [value.start], at = value.start, left: Size = whole_groups
   loop {
     decreases text.size - at
 
     digits = escape.skip(text, at, run_characters, left)
     if digits.width == 0 { break }
-    at = digits.end + if text[digits.end..].starts_with(line_break) { line_break.size } else { 0 }
+    at = digits.end
     left -= digits.width
+    while text[at..].starts_with(line_break) {
+      decreases left
+
+      // A line that ends where it should has no escapes, and needn't be read.
+      at += line_break.size
+      if width > min(left, text.size - at) or not text[at + width..].starts_with(line_break) {
+        break
+      }
+
+      at += width
+      left -= width
+    }
+
     if left == 0 {
       cuts.push(at)
       left = whole_groups
@@ -84,14 +118,14 @@ simd fn cuts_in_lines(text: [u8], value: Found) -> List<Size> {
 
 // Returns the last cut at which the scanner will pick the value up again. If it missed a short or
 // flat first line, it would start on a later one, perhaps in the middle of a group.
-fn last_recognized(text: [u8], cuts: [Size], layout: Layout, limit: Size) -> Size? {
+fn last_recognized(text: [u8], cuts: [Size], value: Found, limit: Size) -> Size? {
   proved require limit <= text.size
   claim if result is some(cut) { limit / 2 < cut <= limit }
 
   for cut in reverse cuts {
     if not (limit / 2 < cut <= limit) { continue }
     rest = scanner.next(text[cut..].first_items(lookahead), 0) else continue
-    if rest.start == 0 and (rest.layout.alphabet is :hex) == (layout.alphabet is :hex) {
+    if rest.start == 0 and (rest.layout.alphabet is :hex) == (value.layout.alphabet is :hex) {
       return cut
     }
   }

@@ -67,6 +67,7 @@ const line_breaks = [
 ]
 
 const max_indent = 32
+const max_line_break = "%0D%0A".size + max_indent
 
 pub data Found { start: Size, end: Size, layout: Layout }
 
@@ -95,6 +96,21 @@ pub simd fn next(text: [u8], from: Size) -> Found? {
     if found is not none { return found }
     at = end_of_code(text, head.start) else next_head(text, head)
   }
+}
+
+// Says whether the run at `start` may be a stretch's later line, or in the break before one. This
+// is much quicker than going back to find that stretch.
+pub fn may_be_in_lines(text: [u8], start: Size) -> Bool {
+  proved require start <= text.size <= matcher.max_input
+
+  for end in max(start - max_line_break, min_run)..=start {
+    line_break = line_break_at(text, end)
+    if line_break.is_empty() or end + line_break.size < start { continue }
+    return has_only(text[end - min_run..end], run_or_escape_bytes)
+      and next(text.first_items(end + head_size), start_of_run(text[..end], end))?.end != end
+  }
+
+  false
 }
 
 // Returns the stretch that has bytes on both sides of `at`.
