@@ -359,6 +359,19 @@ test "so does one with a flat area at a block's end, which wouldn't be recognize
   expect values_in_blocks(dump, dump.size * 9 / 10) == picture
 }
 
+test "so does one whose first lines wouldn't be recognized by themselves" {
+  (nesting, flat) = each((Nesting.base64, u8(0xff)), (Nesting.hex, u8(0)))
+  picture = concat([List.filled(each(15, 150), flat), recognizable(noise(20_000))])
+  lines = Lines {
+    extra_width: u8(each(1, 2, 3, 59)),
+    first_extra_width: none,
+    line_break: u8(each(0..8)),
+    escaping: each(none, mixed_escapings[2]),
+  }
+
+  expect values_in_blocks(lines.of(nesting, picture), 20_000) == picture
+}
+
 test "a column of values is cut between two of them" {
   dump = [500, 901, 700, 1203, 800].map(size => codec.hex(noise(size))).join("\n")
   expect boundary.cut_point(dump, 6000) == 2 * (500 + 901 + 700) + 3
