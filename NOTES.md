@@ -29,6 +29,8 @@
 - Since saving space is judged before the repeat matcher, repetitive text that passes for base64 can
   pack larger than if it were left alone.
 - A stretch needs at least 16 digits on its first line, or 32 if they're all decimal.
+- If a stretch's lines are regular, and their width isn't a multiple of four, it takes in the lines
+  of that width just before it, even if they wouldn't start a stretch themselves.
 - Base64 is told from a long name by its share of capitals, so a few short tokens stay as text. A
   token that ends in `==` is base64, however few capitals it has. But if it has few, and over 256
   digits, only its end is unwrapped. A hash or an identifier inside it is found first.

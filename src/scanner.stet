@@ -93,7 +93,14 @@ pub simd fn next(text: [u8], from: Size) -> Found? {
       stretch_in_run(text, head, escape.unescaped(written))
     }
 
-    if found is not none { return found }
+    if take found is some(stretch) {
+      return if splits_groups(stretch.layout) {
+        with_missed_lines(text, from, stretch)
+      } else {
+        stretch
+      }
+    }
+
     at = end_of_code(text, head.start) else next_head(text, head)
   }
 }
@@ -134,6 +141,40 @@ pub simd fn stretch_across(text: [u8], at: Size) -> Found? {
 // Padding is left out, since no digit follows it.
 inline fn can_be_in_stretch(c: u8) -> Bool {
   is_run_character(c) | is_escape_punctuation(c) | (c == '\n') | (c == '\r') | (c == ' ')
+}
+
+inline fn splits_groups(layout: Layout) -> Bool {
+  layout.lines.first() is some(run) and run.count > 1 and run.width % 4 != 0
+}
+
+// A value's first lines may not look wrapped by themselves, as when they're all decimal. Starting
+// after them would shift its groups, so this goes back over those that are as wide as the rest.
+fn with_missed_lines(text: [u8], from: Size, take found: Found) -> Found {
+  proved require found.lies_in(from, text.size) and text.size <= matcher.max_input
+  proved require splits_groups(found.layout)
+  claim result.lies_in(from, text.size)
+
+  digits = match found.layout.alphabet {
+    :hex => hex_digits
+    :base64 => base64_digits
+    :base64_url => base64_url_digits
+    :uuid | :ulid => return found
+  }
+
+  var start = found.start
+  while text[from..start].strip_suffix(found.layout.line_break) is some(before) {
+    decreases start
+
+    run_start = from + start_of_run(before, before.size)
+    line_start = end_of_code(text, run_start) else after_escape(text, run_start)
+    line = escape.skip(text, line_start, digits, text.size)
+    if line.end != from + before.size or line.width != found.layout.lines[0].width { break }
+    start = line_start
+  }
+
+  if start == found.start { return found }
+  longer = stretch_at(text, start, found.layout.alphabet, digits)
+  if longer.end == found.end { longer } else { found }
 }
 
 inline fn next_head(text: [u8], head: Span) -> Size {
