@@ -326,7 +326,7 @@ test "a value in regular lines unwraps as it does in one block, wherever its blo
 }
 
 test "so does one whose first lines, or a break between them, have a block's end" {
-  picture = recognizable(noise(300))
+  picture = recognizable(noise(each(276, 277, 300)))
   lines = Lines {
     extra_width: 59,
     first_extra_width: 5,
@@ -343,6 +343,18 @@ test "so does one whose escapes make the rest of a line as long as a whole one" 
   escaping = Escaping { plus: 0, slash: 7, equals: 0 }
   lines = Lines { extra_width: 1, first_extra_width: none, line_break: 0, escaping }
   expect values_in_blocks(lines.of(:base64, picture), 20_000) == picture
+}
+
+test "so does one whose next line is only seen as far as the middle of an escape" {
+  picture = recognizable(noise(20_000, 36))
+  escaping = Escaping { plus: 7, slash: 5, equals: 0 }
+  lines = Lines { extra_width: 211, first_extra_width: 15, line_break: 4, escaping }
+  expect values_in_blocks(lines.of(:base64, picture), 20_000) == picture
+
+  wide = concat([" ".repeat(100), "q83vEjRWeJCrze8SN\n", "Zz&#43;".repeat(1000)])
+  for limit in 130..140 {
+    expect boundary.cut_point(wide[..limit + boundary.lookahead], limit) == 100
+  }
 }
 
 test "so does one with a flat area at a block's end, which wouldn't be recognized by itself" {

@@ -60,15 +60,17 @@ fn cut_in_lines(text: [u8], cut: Size, limit: Size) -> Size? {
   if scanner.next(text.first_items(lookahead), 0) is some(head)
       and head.layout.lines.last() is some(run)
       and run.count > 1 {
-    cuts = cuts_in_lines(text, head)
+    cuts = steps_in_lines(text, head)
     if cuts.any(each => each > limit) and last_recognized(text, cuts, head, limit) is some(better) {
       return better
     }
   }
 
-  value = try scanner.stretch_across(text, cut)
+  // A line that's only seen as far as the middle of an escape wouldn't count as the value's.
+  seen = between_characters(text, min(text.size, limit + lookahead - escape_lookahead))
+  value = try scanner.stretch_across(text[..seen], cut)
   if not is_one_value_in_lines(value.layout) { return none }
-  last_recognized(text, cuts_in_lines(text[..value.end], value), value, limit)
+  last_recognized(text, steps_in_lines(text[..value.end], value), value, limit)
 }
 
 // A column of values is found as one stretch too, but is best cut between them. It's told by its
@@ -79,7 +81,7 @@ fn is_one_value_in_lines(layout: Layout) -> Bool {
 
 // Returns a value's start, and each place that's a multiple of `whole_groups` digits into it, even
 // inside a line. The last is left out, as it may leave too few digits to find an inner layer in.
-simd fn cuts_in_lines(text: [u8], value: Found) -> List<Size> {
+simd fn steps_in_lines(text: [u8], value: Found) -> List<Size> {
   proved require value.start <= text.size
 
   line_break = value.layout.line_break
@@ -201,7 +203,7 @@ simd fn inner_widths(digits: [u8], alphabet: Alphabet, step: Step) -> List<Size>
 // Moves a place that's inside an escape back to its start.
 fn between_characters(text: [u8], at: Size) -> Size {
   proved require at <= text.size
-  claim result <= at
+  claim at - escape.max_size < result <= at
 
   if at == text.size { at } else { escape.around(text, at)?.start else at }
 }

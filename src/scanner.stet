@@ -113,8 +113,9 @@ pub fn may_be_in_lines(text: [u8], start: Size) -> Bool {
   for end in max(start - max_line_break, min_run)..=start {
     line_break = line_break_at(text, end)
     if line_break.is_empty() or end + line_break.size < start { continue }
+    next_line = escape.skip(text, end + line_break.size, run_characters, head_size)
     return has_only(text[end - min_run..end], run_or_escape_bytes)
-      and next(text.first_items(end + head_size), start_of_run(text[..end], end))?.end != end
+      and next(text[..next_line.end], start_of_run(text[..end], end))?.end != end
   }
 
   false
