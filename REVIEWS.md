@@ -1,4 +1,5 @@
 # Reviews
+Bugs 1 to 4 have since been fixed, along with partly read input and the size of a refusal.
 
 ## 2027-01-08, of commit 6885eea
 I found two small bugs, and neither loses data. `--expect` kept its rule in every case.
