@@ -62,7 +62,7 @@
   row, or a prefix such as `photo_` on base64. So can a block's end, inside an inner layer.
 - A value in regular lines of 16 or more digits keeps its groups across a block's end, even if its
   first line is shorter. If its lines are all uneven, the block ends at a line's start.
- dashes and the line breaks inside a stretch count as waste.
+- Padding, a UUID's dashes and the line breaks inside a stretch count as waste.
 - Escapes add two bytes to a description, so a very short token with one `\/` may stay as text.
 - An escaped value that crosses a block's end keeps its groups whole wherever a plain one would. But
   an escaped inner layer's groups may shift, if that layer or one around it is broken into lines.
