@@ -2,7 +2,7 @@
 // hides both inner layers and repeats.
 import ./base64
 import ./description { Alphabet, Layout }
-import ./escape
+import ./escape { Unescaped }
 import ./hex
 import ./matcher
 import ./scanner { Found, run_characters }
@@ -147,12 +147,7 @@ fn cuts_in_run(text: [u8], run_start: Size, step: Step) -> List<Size> {
   value = text[found.start..]
   width = found.layout.digits + escape.skip(text, found.end, run_characters, text.size).width
   is_plain = width == value.size
-  var widths = if is_plain {
-    inner_widths(value, found.layout.alphabet, step)
-  } else {
-    inner_widths(escape.unescaped(value), found.layout.alphabet, step)
-  }
-
+  var widths = inner_widths(Unescaped(value, is_plain).characters(), found.layout.alphabet, step)
   if widths.is_empty() and (step == whole_groups or not is_plain) {
     widths = last_multiples(step, width)
   }

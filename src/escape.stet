@@ -88,8 +88,23 @@ pub spec fn characters_of(text: [u8]) -> List<u8> {
   [first] + characters_of(text[first_size(text)..])
 }
 
+// A text's characters, for code that doesn't know of escapes. Unescaping copies a text a byte at a
+// time, and most texts have no escapes. So one that's known to be plain is only borrowed.
+pub type Unescaped = borrowed([u8]) | copied(List<u8>)
+
+pub inline fn Unescaped.new(text: [u8], is_plain: Bool) -> Unescaped {
+  if is_plain { :borrowed(text) } else { :copied(unescaped(text)) }
+}
+
+pub inline fn Unescaped.characters(self) -> [u8] {
+  match self {
+    :borrowed(characters) => characters
+    :copied(characters) => characters
+  }
+}
+
 // Replaces each escape with its character, however it's spelled.
-pub fn unescaped(text: [u8]) -> List<u8> {
+fn unescaped(text: [u8]) -> List<u8> {
   claim result == characters_of(text)
 
   var plain = List<u8>(), at: Size = 0

@@ -18,6 +18,11 @@ test "unescaping undoes any escaping" (size: u8, seed: u8, escaping: Escaping) {
   expect unescaped(escaping.of(plain)) == plain.bytes
 }
 
+test "a text has the same characters, whether or not it's known to be plain" {
+  (text, is_plain) = each(("a/b=", true), ("a/b=", false), (`a\/b%3D`, false))
+  expect Unescaped(text, is_plain).characters() == "a/b=".bytes
+}
+
 test "a broken or unlisted escape is left as it is" {
   text = each(
     `\`,

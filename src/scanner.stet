@@ -6,7 +6,7 @@
 // An escape such as %2F counts as the one character that it stands for. So runs and lines are
 // unescaped before they're judged, and the rules that judge them don't know of escapes.
 import ./description { Alphabet, Layout, LineRun }
-import ./escape { Span }
+import ./escape { Span, Unescaped }
 import ./identifier
 import ./matcher
 
@@ -86,14 +86,8 @@ pub simd fn next(text: [u8], from: Size) -> Found? {
     decreases text.size - at
 
     head = try find_run(text, at)
-    written = text[head.start..head.end]
-    found = if head.spellings.are_plain() {
-      stretch_in_run(text, head, written)
-    } else {
-      stretch_in_run(text, head, escape.unescaped(written))
-    }
-
-    if take found is some(stretch) {
+    unescaped = Unescaped(text[head.start..head.end], is_plain: head.spellings.are_plain())
+    if take stretch_in_run(text, head, unescaped.characters()) is some(stretch) {
       return if splits_groups(stretch.layout) {
         with_missed_lines(text, from, stretch)
       } else {
@@ -465,23 +459,10 @@ inline fn stretch_at(text: [u8], start: Size, alphabet: Alphabet, digits: AsciiS
     line_start = span.end + line_break.size
     longer = Span { ..span, end: line_start }.over(text, digits, text.size)
     if longer.width == span.width { break }
-    is_next = if longer.spellings.are_plain() and escape.starting(text[longer.end..]) is none {
-      is_next_line(alphabet, width, line_break, text[line_start..longer.end], text[longer.end..])
-    } else {
-      // A line is judged whole, even if a second spelling ends the stretch inside it.
-      end = escape.skip(text, longer.end, digits, text.size).end
-      is_next_line(
-        alphabet,
-        width,
-        line_break,
-        escape.unescaped(text[line_start..end]),
-        text[end..],
-      )
-    }
-
-    if not is_next { break }
+    added = Span { ..longer, start: line_start, width: longer.width - span.width }
+    if not is_next_line(alphabet, width, line_break, whole_line(text, added, digits)) { break }
     add_line(edit lines, width)
-    (span, width) = (longer, longer.width - span.width)
+    (span, width) = (longer, added.width)
   }
 
   padded = if alphabet is :hex { span } else { span.over(text, "=", max_padding) }
@@ -499,30 +480,42 @@ fn line_break_at(text: [u8], at: Size) -> [u8] {
   rest[..rest.first_items(found.size + max_indent).skip(found.size, " ")]
 }
 
+// In a line's `width`, an escape counts as one. `rest` is all of the text after it.
+data Line { written: [u8], width: Size, rest: [u8] }
+
+inline fn Line.unescaped(self) -> Unescaped {
+  Unescaped(@written, is_plain: @width == @written.size)
+}
+
+// A line is judged whole, even if a second spelling ends the part that the stretch has `taken`.
+inline fn whole_line(text: [u8], taken: Span, digits: AsciiSet) -> Line {
+  var end = taken.end, width = taken.width
+  if not taken.spellings.are_plain() or escape.starting(text[end..]) is not none {
+    more = escape.skip(text, end, digits, text.size)
+    (end, width) = (more.end, width + more.width)
+  }
+
+  Line { written: text[taken.start..end], width, rest: text[end..] }
+}
+
 // Tells a value's next line from the first field of the next row, by what follows its digits.
-inline fn is_next_line(
-  alphabet: Alphabet,
-  last_width: Size,
-  line_break: [u8],
-  line: [u8],
-  rest: [u8],
-) -> Bool {
+inline fn is_next_line(alphabet: Alphabet, last_width: Size, line_break: [u8], line: Line) -> Bool {
   // Two short lines in a row are more likely a list of words.
-  if max(last_width, line.size) < min_run { return false }
-  if alphabet is not :hex and ends_in_identifier(line) { return false }
-  match escape.first_character(rest) {
+  if max(last_width, line.width) < min_run { return false }
+  if alphabet is not :hex and ends_in_identifier(line.unescaped().characters()) { return false }
+  match escape.first_character(line.rest) {
     none | some('\n' | '\r' | '\\' | '=' | '"' | '\'' | '<') => true
 
     // An escaped line break can't have ended a row, so these end the value's own field.
     some('\t' | ',') => line_break.first() is some('\\' | '%')
     some('&') => line_break.starts_with("%")
-    some('%') => line_break.starts_with("%") or not line_break_at(rest, 0).is_empty()
+    some('%') => line_break.starts_with("%") or not line_break_at(line.rest, 0).is_empty()
     else => false
   }
 }
 
 // Hashes and identifiers are valid base64 too, so a column of them could pass for its lines.
-fn ends_in_identifier(line: [u8]) -> Bool {
+inline fn ends_in_identifier(line: [u8]) -> Bool {
   if line.size < min_run { return false }
   tail = line.last_items(object_id_size)
   is_candidate = has_only(tail, hex_digits)

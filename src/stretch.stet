@@ -2,7 +2,7 @@
 import ./base64
 import ./damage { Damage }
 import ./description { Alphabet, Case, Description, Layout, breaks_in, digits_in }
-import ./escape
+import ./escape { Unescaped }
 import ./hex
 import ./identifier
 
@@ -24,12 +24,8 @@ pub fn decode(text: [u8], take layout: Layout) -> Decoded? {
   claim never panics
   claim if result is some(decoded) { decoded.spells(text) }
 
-  decoded = try if layout.spellings.are_plain() {
-    decode_plain(text, layout)
-  } else {
-    decode_plain(escape.unescaped(text), layout)
-  }
-
+  unescaped = Unescaped(text, is_plain: layout.spellings.are_plain())
+  decoded = try decode_plain(unescaped.characters(), layout)
   if spelled(decoded.description, decoded.bytes) == text { decoded } else { none }
 }
 
