@@ -5,13 +5,15 @@ import ./description { Alphabet, Layout }
 import ./escape { Unescaped }
 import ./hex
 import ./matcher
-import ./scanner { Found, run_characters }
+import ./scanner
+import ./scanner/runs { run_characters }
+import ./stretch { Found }
 
 // It takes this many more bytes to tell whether a block's last byte starts an escape.
 const escape_lookahead = escape.max_size - 1
 
 // This many show whether a value goes on, and how the scanner will judge the next block's start.
-pub const lookahead = (scanner.head_size + 1) * escape.max_size
+pub const lookahead = (runs.head_size + 1) * escape.max_size
 
 // Cutting a multiple of 4^4 digits from a value's start keeps the groups whole in four layers, if
 // each starts where the one around it does.
@@ -32,7 +34,7 @@ pub simd fn cut_point(text: [u8], limit: Size) -> Size {
   claim limit / 2 < result <= limit
 
   end = between_characters(text, limit)
-  run_start = scanner.start_of_run(text[..end], end)
+  run_start = runs.start_of_run(text[..end], end)
   cut = cut_by_last_run(text, run_start, end, limit)
   if not scanner.may_be_in_lines(text, run_start) { return cut }
   cut_in_lines(text, cut, limit) else cut
@@ -41,8 +43,7 @@ pub simd fn cut_point(text: [u8], limit: Size) -> Size {
 // The last run goes from `run_start` to `end`, which is at `limit` or just before it.
 inline fn cut_by_last_run(text: [u8], run_start: Size, end: Size, limit: Size) -> Size {
   // An escape such as \n or %2C goes into the next block whole, or its end would pass for digits.
-  is_in_escape =
-    text[..run_start].ends_with(`\`) or scanner.end_of_code(text, run_start) is not none
+  is_in_escape = text[..run_start].ends_with(`\`) or runs.end_of_code(text, run_start) is not none
   before_escape = run_start - Int(is_in_escape)
   if before_escape > limit / 2 { return before_escape }
 
@@ -190,7 +191,7 @@ simd fn inner_widths(digits: [u8], alphabet: Alphabet, step: Step) -> List<Size>
   }
 
   inner = bytes[..between_characters(bytes, max(bytes.size - escape_lookahead, 0))]
-  cuts = cuts_in_run(inner, scanner.start_of_run(inner, inner.size), inner_step)
+  cuts = cuts_in_run(inner, runs.start_of_run(inner, inner.size), inner_step)
   if is_hex { return cuts.map(cut => 2 * cut) }
   cuts.filter(cut => cut % 3 == 0).map(cut => cut / 3 * 4)
 }

@@ -1,4 +1,6 @@
 import codec
+import ./description { LineRun }
+import ./identifier
 import ./samples { Escaping, equals_signs, noise, pluses, slashes, uuid_for }
 
 // Shows what is found, as in "id=hex<c0ffee>;".
@@ -20,25 +22,6 @@ fn marked(text: [u8]) -> Text {
 }
 
 const md5 = "9e107d9d372bb6826bd81d3542a419d6"
-
-test "the vector search agrees with a plain one" (runs: List<(u8, u8)>) {
-  var text = List<u8>()
-  for (byte, count) in runs { text.grow_by(count % 20, byte) }
-
-  plain = List.filled_by(max(text.size - 15, 0), start => {
-    text[start..start + 16].all(c => c.is_letter() or c.is_digit() or "+/-_".bytes.has(c))
-  })
-
-  expect find_run(text, 0)?.start == plain.find(true)
-}
-
-test "the shortest run is found at any offset, and a shorter one isn't" {
-  for offset in 0..130 {
-    (before, after) = (" ".repeat(offset), " ".repeat(130 - offset))
-    expect find_run("{before}{md5[..16]}{after}", 0)?.start == offset
-    expect find_run("{before}{md5[..15]}{after}", 0) is none
-  }
-}
 
 test "hex is found as databases write it" {
   expect marked("1\t{md5}\t") == "1\thex<{md5}>\t"

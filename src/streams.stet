@@ -119,7 +119,7 @@ fn Streams.add_layer(
       }
     }
 
-    scanner.Found { start, end, layout } = scanner.next(text, scanned) else break
+    stretch.Found { start, end, layout } = scanner.next(text, scanned) else break
     scanned = end
     decoded = stretch.decode(text[start..end], layout) else continue
     spec before = self

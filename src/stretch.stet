@@ -6,6 +6,11 @@ import ./escape { Unescaped }
 import ./hex
 import ./identifier
 
+// Where the scanner takes a stretch to be, before that has been checked.
+pub data Found { start: Size, end: Size, layout: Layout }
+
+pub spec fn Found.lies_in(self, from: Int, to: Int) -> Bool { from <= @start < @end <= to }
+
 pub data Decoded { description: Description, bytes: List<u8> }
 
 pub spec fn Decoded.is_valid(self) -> Bool {
