@@ -1,11 +1,23 @@
 // Chooses where a block ends. A cut inside a group of digits would shift every byte after it, which
 // hides both inner layers and repeats.
+//
+// A block has to be more than half full. It ends in the first of these ways that allows that:
+//
+//   1. If one value in lines fills the block, between that value's groups.
+//   2. If the place that 3 to 5 give is inside a value in lines, before that value or between its
+//      groups. A run is only one of its lines, which may start in the middle of a group.
+//   3. Before the last run, which goes into the next block whole.
+//   4. Inside that run, between the groups of all its layers.
+//   5. At the limit.
+//
+// 1 is a shortcut for 2. Blocks are cut on one core, and it saves scanning a whole block there.
 import ./base64
 import ./description { Alphabet, Layout }
 import ./escape { Unescaped }
 import ./hex
 import ./matcher
 import ./scanner
+import ./scanner/lines
 import ./scanner/runs { run_characters }
 import ./stretch { Found }
 
@@ -19,7 +31,8 @@ pub const lookahead = (runs.head_size + 1) * escape.max_size
 // each starts where the one around it does.
 const whole_groups = 256
 
-// Each layer's step is a quarter of the one around it, so the fourth layer's is one group.
+// The number of digits from one cut to the next. Each layer's is a quarter of the one around it, so
+// the fourth layer's is one group.
 type Step = Int where 4 <= it <= whole_groups
 
 // Each layer of base64 can use only about a third of the cuts that the one inside it offers.
@@ -35,54 +48,114 @@ pub simd fn cut_point(text: [u8], limit: Size) -> Size {
 
   end = between_characters(text, limit)
   run_start = runs.start_of_run(text[..end], end)
-  cut = cut_by_last_run(text, run_start, end, limit)
-  if not scanner.may_be_in_lines(text, run_start) { return cut }
-  cut_in_lines(text, cut, limit) else cut
+  may_have_lines = may_be_later_line(text, run_start)
+  if may_have_lines and cut_block_of_lines(text, limit) is some(cut) { return cut }
+
+  place = cut_before_run(text, run_start, limit)
+    else cut_inside_run(text[..end], run_start, limit)
+    else limit
+  if may_have_lines and cut_lines_around(text, place, limit) is some(cut) { return cut }
+  place
 }
 
-// The last run goes from `run_start` to `end`, which is at `limit` or just before it.
-inline fn cut_by_last_run(text: [u8], run_start: Size, end: Size, limit: Size) -> Size {
-  // An escape such as \n or %2C goes into the next block whole, or its end would pass for digits.
-  is_in_escape = text[..run_start].ends_with(`\`) or runs.end_of_code(text, run_start) is not none
-  before_escape = run_start - Int(is_in_escape)
-  if before_escape > limit / 2 { return before_escape }
+// Cuts a value in lines that fills the block, having scanned only its start.
+fn cut_block_of_lines(text: [u8], limit: Size) -> Size? {
+  proved require limit <= text.size <= matcher.max_input
+  claim if result is some(cut) { limit / 2 < cut <= limit }
 
-  // The last run is too long to leave for the next block.
-  cut = cuts_in_run(text[..end], run_start, whole_groups).last() else end
-  if cut > limit / 2 { cut } else { limit }
+  value = try scanner.next(text.first_items(lookahead), 0)
+  line_run = try value.layout.lines.last()
+  if not line_run.is_regular() { return none }
+  cuts = cuts_in_lines(text, value)
+  fills_block = cuts.any(cut => cut > limit)
+  if fills_block { last_recognized(text, cuts, value, limit) } else { none }
 }
 
-// Returns a better cut, if `cut` is inside a value that's broken into lines.
-fn cut_in_lines(text: [u8], cut: Size, limit: Size) -> Size? {
-  proved require cut <= limit <= text.size <= matcher.max_input
-  claim if result is some(better) { limit / 2 < better <= limit }
-
-  // Blocks are cut on one core, so a value that fills a block is only scanned at its start.
-  if scanner.next(text.first_items(lookahead), 0) is some(head)
-      and head.layout.lines.last() is some(run)
-      and run.count > 1 {
-    cuts = steps_in_lines(text, head)
-    if cuts.any(each => each > limit) and last_recognized(text, cuts, head, limit) is some(better) {
-      return better
-    }
-  }
+// Cuts the value in lines that `place` is inside, if there is one.
+fn cut_lines_around(text: [u8], place: Size, limit: Size) -> Size? {
+  proved require place <= limit <= text.size <= matcher.max_input
+  claim if result is some(cut) { limit / 2 < cut <= limit }
 
   // A line that's only seen as far as the middle of an escape wouldn't count as the value's.
   seen = between_characters(text, min(text.size, limit + lookahead - escape_lookahead))
-  value = try scanner.stretch_across(text[..seen], cut)
+  value = try stretch_across(text[..seen], place)
   if not is_one_value_in_lines(value.layout) { return none }
-  last_recognized(text, steps_in_lines(text[..value.end], value), value, limit)
+  last_recognized(text, cuts_in_lines(text[..value.end], value), value, limit)
+}
+
+// An escape such as \n or %2C goes into the next block whole, or its end would pass for digits.
+inline fn cut_before_run(text: [u8], run_start: Size, limit: Size) -> Size? {
+  is_in_escape = text[..run_start].ends_with(`\`) or runs.end_of_code(text, run_start) is not none
+  cut = run_start - Int(is_in_escape)
+  if cut > limit / 2 { cut } else { none }
+}
+
+// Cuts the run that ends `text`, which is too long to leave for the next block.
+inline fn cut_inside_run(text: [u8], run_start: Size, limit: Size) -> Size? {
+  cut = cuts_in_run(text, run_start, whole_groups).last() else text.size
+  if cut > limit / 2 { cut } else { none }
+}
+
+// Says whether the run at `start` may be a stretch's later line, or in the break before one. This
+// is much quicker than going back to find that stretch.
+fn may_be_later_line(text: [u8], start: Size) -> Bool {
+  proved require start <= text.size <= matcher.max_input
+
+  for break_start in max(start - lines.max_line_break, runs.min_run)..=start {
+    break_end = break_start + lines.line_break_at(text, break_start).size
+    if break_start < break_end and start <= break_end {
+      return may_cross_break(text, break_start, break_end)
+    }
+  }
+
+  false
+}
+
+// Says whether a stretch may go on over a line break, judging only by the line on each side.
+inline fn may_cross_break(text: [u8], break_start: Size, break_end: Size) -> Bool {
+  before = text[..break_start]
+  if not before.last_items(runs.min_run).all(c => runs.run_or_escape_bytes.has(c)) { return false }
+
+  // A stretch that ends just at the break has turned the next line down, as in a column of UUIDs.
+  // Finding no stretch rules nothing out, since a flat line isn't recognized by itself.
+  next_line = escape.skip(text, break_end, run_characters, runs.head_size)
+  found =
+    scanner.next(text[..next_line.end], runs.start_of_run(before, before.size)) else return true
+  found.end != break_start
+}
+
+// Returns the stretch that has bytes on both sides of `at`.
+simd fn stretch_across(text: [u8], at: Size) -> Found? {
+  proved require at <= text.size <= matcher.max_input
+  claim if result is some(found) { found.start < at < found.end <= text.size }
+
+  var from = at
+  while from >= 64 and text[from - 64..from].count(c => can_be_in_stretch(c)) == 64 { from -= 64 }
+  while from > 0 and can_be_in_stretch(text[from - 1]) { from -= 1 }
+  loop {
+    decreases text.size - from
+
+    found = try scanner.next(text, from)
+    if found.start >= at { return none }
+    if found.end > at { return found }
+    from = found.end
+  }
+}
+
+// Padding is left out, since no digit follows it.
+inline fn can_be_in_stretch(c: u8) -> Bool {
+  runs.is_run_character(c) | runs.is_escape_punctuation(c) | (c == '\n') | (c == '\r') | (c == ' ')
 }
 
 // A column of values is found as one stretch too, but is best cut between them. It's told by its
 // uneven lines. If there are too few to tell by, it only matters whether they split groups.
 fn is_one_value_in_lines(layout: Layout) -> Bool {
-  layout.lines.any(run => run.count > 1 or (layout.lines.size <= 2 and run.width % 4 != 0))
+  layout.lines.any(run => run.is_regular() or (layout.lines.size <= 2 and run.splits_groups()))
 }
 
 // Returns a value's start, and each place that's a multiple of `whole_groups` digits into it, even
 // inside a line. The last is left out, as it may leave too few digits to find an inner layer in.
-simd fn steps_in_lines(text: [u8], value: Found) -> List<Size> {
+simd fn cuts_in_lines(text: [u8], value: Found) -> List<Size> {
   proved require value.start <= text.size
 
   line_break = value.layout.line_break

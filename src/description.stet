@@ -38,6 +38,12 @@ pub type Case =
 // Consecutive lines that have the same number of digits.
 pub data LineRun { width: Count, count: Count }
 
+// One line alone doesn't show that a value is wrapped at that width.
+pub inline fn LineRun.is_regular(self) -> Bool { @count > 1 }
+
+// Says whether these lines break inside groups of four digits, as base64 has them.
+pub inline fn LineRun.splits_groups(self) -> Bool { @width % 4 != 0 }
+
 // What can be seen of a stretch without decoding it.
 pub data Layout {
   alphabet: Alphabet,

@@ -28,7 +28,7 @@ pub simd fn next(text: [u8], from: Size) -> Found? {
     head = try runs.find_run(text, at)
     unescaped = Unescaped(text[head.start..head.end], is_plain: head.spellings.are_plain())
     if take stretch_in_run(text, head, unescaped.characters()) is some(found) {
-      return if lines.splits_groups(found.layout) {
+      return if lines.needs_first_line(found.layout) {
         lines.with_missed_lines(text, from, found)
       } else {
         found
@@ -79,43 +79,4 @@ fn base64_in_run(text: [u8], head: Span, characters: [u8]) -> Found? {
 
   layout = longest.layout
   if layout.digits + layout.padding >= runs.min_run { longest } else { none }
-}
-
-// Says whether the run at `start` may be a stretch's later line, or in the break before one. This
-// is much quicker than going back to find that stretch.
-pub fn may_be_in_lines(text: [u8], start: Size) -> Bool {
-  proved require start <= text.size <= matcher.max_input
-
-  for end in max(start - lines.max_line_break, runs.min_run)..=start {
-    line_break = lines.line_break_at(text, end)
-    if line_break.is_empty() or end + line_break.size < start { continue }
-    next_line = escape.skip(text, end + line_break.size, runs.run_characters, runs.head_size)
-    return text[end - runs.min_run..end].all(c => runs.run_or_escape_bytes.has(c))
-      and next(text[..next_line.end], runs.start_of_run(text[..end], end))?.end != end
-  }
-
-  false
-}
-
-// Returns the stretch that has bytes on both sides of `at`.
-pub simd fn stretch_across(text: [u8], at: Size) -> Found? {
-  proved require at <= text.size <= matcher.max_input
-  claim if result is some(found) { found.start < at < found.end <= text.size }
-
-  var from = at
-  while from >= 64 and text[from - 64..from].count(c => can_be_in_stretch(c)) == 64 { from -= 64 }
-  while from > 0 and can_be_in_stretch(text[from - 1]) { from -= 1 }
-  loop {
-    decreases text.size - from
-
-    found = try next(text, from)
-    if found.start >= at { return none }
-    if found.end > at { return found }
-    from = found.end
-  }
-}
-
-// Padding is left out, since no digit follows it.
-inline fn can_be_in_stretch(c: u8) -> Bool {
-  runs.is_run_character(c) | runs.is_escape_punctuation(c) | (c == '\n') | (c == '\r') | (c == ' ')
 }

@@ -59,15 +59,16 @@ pub inline fn stretch_at(text: [u8], start: Size, alphabet: Alphabet, digits: As
   Found { start, end: padded.end, layout }
 }
 
-pub inline fn splits_groups(layout: Layout) -> Bool {
-  layout.lines.first() is some(run) and run.count > 1 and run.width % 4 != 0
+// If lines keep their groups whole, it does no harm to start on a later one.
+pub inline fn needs_first_line(layout: Layout) -> Bool {
+  layout.lines.first() is some(run) and run.is_regular() and run.splits_groups()
 }
 
 // A value's first lines may not look wrapped by themselves, as when they're all decimal. Starting
 // after them would shift its groups, so this goes back over those that are as wide as the rest.
 pub fn with_missed_lines(text: [u8], from: Size, take found: Found) -> Found {
   proved require found.lies_in(from, text.size) and text.size <= matcher.max_input
-  proved require splits_groups(found.layout)
+  proved require needs_first_line(found.layout)
   claim result.lies_in(from, text.size)
 
   digits = match found.layout.alphabet {
