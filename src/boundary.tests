@@ -1,7 +1,10 @@
 import codec
 import ./block { BlockSize }
 import ./in_memory { pack_into, packed, restored }
-import ./samples { Escaping, mixed_escapings, noise, uuid_for }
+import ./samples {
+  Escaping, LineBreak, after_steps, base64, base64_url, escaped_breaks, line_breaks,
+  mixed_escapings, noise, uuid_for,
+}
 import ./streams
 
 test "blocks end between values" {
@@ -60,7 +63,7 @@ fn bright_picture(size: Size) -> List<u8> {
 
 test "an escaped value keeps its groups, wherever in it a block would end" {
   picture = bright_picture(40)
-  lines = codec.base64_wrapped(picture, 56, each("", "%0A", "%0d%0a", `\\n`))
+  lines = codec.base64_wrapped(picture, 56, each(escaped_breaks + [""]))
   value = each(mixed_escapings).of(lines)
   dump = concat([" ".repeat(600), each("", "%2C", "%3D", `\u0022`), value])
   for block_size in 600..=dump.size { expect values_in_blocks(dump, block_size) == picture }
@@ -74,48 +77,44 @@ test "an escaped value that's longer than a block keeps its groups" {
 
 test "an escaped inner layer keeps its groups across a block's end" {
   picture = bright_picture(2500)
-  escaping = each(mixed_escapings)
-  var dump = escaping.of(codec.base64(picture))
-  for layer in each("hex", "base64", "escaped", "base64 hex", "hex escaped hex").words() {
-    dump = match layer {
-      "hex" => codec.hex(dump).into_bytes()
-      "base64" => codec.base64(dump).into_bytes()
-      else => escaping.of(codec.base64(dump))
-    }
-  }
+  escaped = samples.Step.escape(each(mixed_escapings), from: 0)
+  outer_layers: List<List<samples.Step>> = [
+    [:hex],
+    [base64],
+    [base64, escaped],
+    [base64, :hex],
+    [:hex, base64, escaped, :hex],
+  ]
 
+  inner_layer = after_steps(picture, [base64, escaped])
+  dump = after_steps(inner_layer, each(outer_layers))
   expect values_in_blocks(dump, dump.size * 2 / 3 + each(0, 1, 300, 601)) == picture
 }
 
-// The layers around a picture, from the inside out. Their first line is sure to be recognized.
-table Nesting   | layers: Str {
-  hex           | "hex"
-  base64        | "base64"
-  base64_url    | "base64url"
-  hex_in_base64 | "hex base64"
-  base64_in_hex | "base64 hex"
-  three_deep    | "base64 hex base64"
+// The layers around a picture. Their first line is sure to be recognized.
+table Nesting   | steps: List<samples.Step> {
+  hex           | [:hex]
+  base64        | [base64]
+  base64_url    | [base64_url]
+  hex_in_base64 | [:hex, base64]
+  base64_in_hex | [base64, :hex]
+  three_deep    | [base64, :hex, base64]
 }
 
-const line_breaks = ["\n", "\r\n", "\n ", `\n`, `\\r\\n`, "%0A", "%0d%0a", "\r\n                "]
+// From the shortest line that can start a stretch, to a little more than a run is judged by.
+type Width = Int where 16 <= it <= 271
 
-// The first line may be shorter, as it is after a field's name.
-data Lines { extra_width: u8, first_extra_width: u8?, line_break: u8, escaping: Escaping? }
+data Lines {
+  width: Width,
+  first_width: Width? = none,  // The first line may be shorter, as it is after a field's name.
+  line_break: Text = "\n",
+  escaping: Escaping? = none,
+}
 
 fn Lines.of(self, nesting: Nesting, picture: [u8]) -> List<u8> {
-  var digits = copy picture
-  for layer in nesting.layers.words() {
-    digits = match layer {
-      "hex" => codec.hex(digits).into_bytes()
-      "base64" => codec.base64(digits).into_bytes()
-      else => codec.base64_url(digits).into_bytes()
-    }
-  }
-
-  width = 16 + Int(@extra_width)
-  first_width = min(width, 16 + Int(@first_extra_width else @extra_width))
-  for line in digits.split_off(first_width).chunks(width) {
-    digits.extend(line_breaks[@line_break % line_breaks.size])
+  var digits = after_steps(picture, nesting.steps)
+  for line in digits.split_off(min(@width, @first_width else @width)).chunks(@width) {
+    digits.extend(@line_break)
     digits.extend(line)
   }
 
@@ -128,11 +127,15 @@ fn recognizable(rest: [u8]) -> List<u8> {
 }
 
 test "a value in regular lines unwraps as it does in one block, wherever its blocks end" (
-  lines: Lines,
+  width: Width,
+  first_width: Width?,
+  line_break: LineBreak,
+  escaping: Escaping?,
   nesting: Nesting,
   seed: u8,
   before_the_end: u16,
 ) {
+  lines = Lines { width, first_width, line_break: line_break.text(), escaping }
   value = lines.of(nesting, recognizable(noise(20_000, seed)))
   dump = concat([" ".repeat(20_000 - Int(before_the_end) % 20_000), value])
   expect values_in_blocks(dump, 20_000) == values_in_blocks(dump, dump.size + 1)
@@ -140,13 +143,7 @@ test "a value in regular lines unwraps as it does in one block, wherever its blo
 
 test "a value keeps its groups if a block would end in its first lines, or between them" {
   picture = recognizable(noise(each(276, 277, 300)))
-  lines = Lines {
-    extra_width: 59,
-    first_extra_width: 5,
-    line_break: u8(each(0..8)),
-    escaping: none,
-  }
-
+  lines = Lines { width: 75, first_width: 21, line_break: each(line_breaks) }
   dump = concat([" ".repeat(1000), lines.of(:base64, picture)])
   for block_size in 1000..=dump.size { expect values_in_blocks(dump, block_size) == picture }
 }
@@ -154,14 +151,14 @@ test "a value keeps its groups if a block would end in its first lines, or betwe
 test "a value keeps its groups if escapes make the rest of a line as long as a whole one" {
   picture = recognizable(noise(20_000, 0))
   escaping = Escaping { plus: 0, slash: 7, equals: 0 }
-  lines = Lines { extra_width: 1, first_extra_width: none, line_break: 0, escaping }
+  lines = Lines { width: 17, escaping }
   expect values_in_blocks(lines.of(:base64, picture), 20_000) == picture
 }
 
 test "a value keeps its groups if its next line is only seen as far as the middle of an escape" {
   picture = recognizable(noise(20_000, 36))
   escaping = Escaping { plus: 7, slash: 5, equals: 0 }
-  lines = Lines { extra_width: 211, first_extra_width: 15, line_break: 4, escaping }
+  lines = Lines { width: 227, first_width: 31, line_break: `\\r\\n`, escaping }
   expect values_in_blocks(lines.of(:base64, picture), 20_000) == picture
 
   wide = concat([" ".repeat(100), "q83vEjRWeJCrze8SN\n", "Zz&#43;".repeat(1000)])
@@ -171,14 +168,7 @@ test "a value keeps its groups if its next line is only seen as far as the middl
 test "a block doesn't end in a flat area of a value, which wouldn't be recognized by itself" {
   (nesting, flat) = each((Nesting.base64, u8(0xff)), (Nesting.hex, u8(0)))
   picture = recognizable(concat([noise(15_000), List.filled(9000, flat), noise(1000)]))
-  lines = Lines {
-    extra_width: u8(each(1..12)),
-    first_extra_width: none,
-    line_break: 0,
-    escaping: none,
-  }
-
-  dump = lines.of(nesting, picture)
+  dump = Lines { width: each(17..28) }.of(nesting, picture)
   expect values_in_blocks(dump, dump.size * 9 / 10) == picture
 }
 
@@ -186,9 +176,8 @@ test "a value keeps its groups if its first lines wouldn't be recognized by them
   (nesting, flat) = each((Nesting.base64, u8(0xff)), (Nesting.hex, u8(0)))
   picture = concat([List.filled(each(15, 150), flat), recognizable(noise(20_000))])
   lines = Lines {
-    extra_width: u8(each(1, 2, 3, 59)),
-    first_extra_width: none,
-    line_break: u8(each(0..8)),
+    width: each(17, 18, 19, 75),
+    line_break: each(line_breaks),
     escaping: each(none, mixed_escapings[2]),
   }
 

@@ -12,12 +12,17 @@ pub fn uuid_for(seed: Int) -> Text {
   [digits[..8], digits[8..12], digits[12..16], digits[16..20], digits[20..]].join("-")
 }
 
-pub table LineBreak | text: Str {
-  unix              | "\n"
-  windows           | "\r\n"
-  escaped           | `\n`
-  indented          | "\n  "
-}
+// The lists of line breaks and spellings are written out again here, so that they check the code's.
+pub const plain_breaks: List<Text> = ["\n", "\r\n"]
+pub const url_breaks: List<Text> = ["%0A", "%0a", "%0D%0A", "%0d%0a"]
+pub const escaped_breaks: List<Text> = url_breaks + [`\n`, `\r\n`, `\\n`, `\\r\\n`]
+const indented_breaks: List<Text> = ["\n ", "\n  ", "\n    ", "\r\n" + " ".repeat(16)]
+pub const line_breaks: List<Text> = plain_breaks + escaped_breaks + indented_breaks
+
+// Picks one of those.
+pub data LineBreak { pick: u8 }
+
+pub fn LineBreak.text(self) -> Text { line_breaks[@pick % line_breaks.size] }
 
 pub const pluses: List<Text> = [
   "+",
@@ -90,6 +95,9 @@ pub type Step =
   | typo(at: u8, byte: u8)
   | cut_short(u8)
 
+pub const base64 = Step.base64(url: false, padded: true)
+pub const base64_url = Step.base64(url: true, padded: false)
+
 pub data Piece { size: u8, seed: u8, steps: List<Step>, separator: u8? }
 
 // Takes the widths in rotation.
@@ -109,7 +117,7 @@ fn after_step(take text: List<u8>, step: Step) -> List<u8> {
     :hex => return codec.hex(text).into_bytes()
     :base64(url, padded) =>
       return codec.base64_with(text, codec.Base64Options { url, padded }).into_bytes()
-    :wrap(widths, line_break) => return wrapped(text, widths, line_break.text)
+    :wrap(widths, line_break) => return wrapped(text, widths, line_break.text())
     :escape(escaping, from) => {
       tail = text.split_off(min(from, text.size))
       text.extend(escaping.of(tail))
@@ -127,13 +135,16 @@ fn after_step(take text: List<u8>, step: Step) -> List<u8> {
   text
 }
 
+pub fn after_steps(take text: List<u8>, steps: [Step]) -> List<u8> {
+  for step in steps { text = after_step(text, step) }
+  text
+}
+
 // Each field starts as noise. A step can double its size, so only the first few are taken.
 pub fn dump_of(pieces: [Piece]) -> List<u8> {
   var dump = List<u8>()
   for piece in pieces {
-    var field = noise(piece.size, piece.seed)
-    for step in piece.steps.first_items(6) { field = after_step(field, step) }
-    dump.extend(field)
+    dump.extend(after_steps(noise(piece.size, piece.seed), piece.steps.first_items(6)))
     if piece.separator is some(byte) { dump.push(byte) }
   }
 

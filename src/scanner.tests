@@ -1,7 +1,10 @@
 import codec
 import ./description { LineRun }
 import ./identifier
-import ./samples { Escaping, equals_signs, noise, pluses, slashes, uuid_for }
+import ./samples {
+  Escaping, equals_signs, escaped_breaks, line_breaks, noise, plain_breaks, pluses, slashes,
+  url_breaks, uuid_for,
+}
 
 // Shows what is found, as in "id=hex<c0ffee>;".
 fn marked(text: [u8]) -> Text {
@@ -93,15 +96,11 @@ test "base64 of nothing but zeros isn't taken for hex, at any length" {
 }
 
 test "a stretch goes on over any kind of line break" {
-  line_break = each("\n", "\r\n", `\n`, `\r\n`, `\\n`, `\\r\\n`, "\n    ")
+  line_break = each(line_breaks)
   text = [token, token, "Zg=="].join(line_break)
   expect marked("'{text}{line_break}'") == "'base64<{text}>{line_break}'"
   expect marked("{md5}{line_break}{md5}") == "hex<{md5}{line_break}{md5}>"
 }
-
-const plain_breaks: List<Text> = ["\n", "\r\n"]
-const url_breaks: List<Text> = ["%0A", "%0a", "%0D%0A", "%0d%0a"]
-const escaped_breaks: List<Text> = url_breaks + [`\n`, `\r\n`, `\\n`, `\\r\\n`]
 
 test "a stretch goes on over 32 spaces of indentation, and no more" {
   (kind, line) = each(("base64", token), ("hex", md5))
