@@ -76,22 +76,27 @@ test "two runs that write one archive act as if one ran after the other" with sc
   with_tool(() => check_concurrent("pack dump -o kept", "pack other -o kept"))
 }
 
+const max_file_operations = 40
+
+// Pauses a run just before a file operation, and passes `interrupt` its process. The test is run
+// once for each operation. Returns the run's result, and whether it got as far as that one.
+fn run_interrupted(command: Str, interrupt: concurrent fn(Int)) -> (CommandResult, Bool) {
+  operation = each(1..=max_file_operations)
+  (result, interruption) =
+    sim.pause_at_file_operation(operation, 1m, () => run_command(command), interrupt)
+
+  // The last pause comes too late, so no operation was left out.
+  if operation == max_file_operations { expect interruption is none }
+  (result, interruption is not none)
+}
+
 test "whenever a dump is written again, a saved archive has all of one version" with scenarios {
   // Each takes more than one read.
   (first, second) = ("1\n".repeat(4000), "2\n".repeat(each(3000, 4000, 5000)))
-  operation = each(1..=30)
   with_tool(() => {
     write_file("dump", first)
-    (packed, rewritten) = sim.pause_at_file_operation(
-      operation,
-      1m,
-      () => run_command("pack dump -o kept"),
-      _ => write_file("dump", second),
-    )
-
-    // The last pause comes too late, so no operation was left out.
-    if operation == 30 { expect rewritten is none }
-    if rewritten is none or packed.exit_code == 0 {
+    (packed, was_rewritten) = run_interrupted("pack dump -o kept", _ => write_file("dump", second))
+    if not was_rewritten or packed.exit_code == 0 {
       expect [first, second].has(run_command("restore kept").stdout)
     } else {
       expect packed.exit_code == 2 and read_file("kept") == "last night's"
@@ -190,17 +195,8 @@ test "a sign-off that's empty, has an LF or is given to restore exits with 2" wi
 }
 
 test "whenever it's killed, packing an incomplete dump leaves the old file" with scenarios {
-  operation = each(1..=30)
   with_tool(() => {
-    (_, killed) = sim.pause_at_file_operation(
-      operation,
-      1m,
-      () => run_command("pack --expect done dump -o kept"),
-      caller => sim.kill(caller),
-    )
-
-    // The last kill comes too late, so no operation was left out.
-    if operation == 30 { expect killed is none }
+    _ = run_interrupted("pack --expect done dump -o kept", process => sim.kill(process))
     expect read_file("kept") == "last night's"
   })
 }
@@ -241,21 +237,12 @@ fn modes_of_new_files(old_names: [Text]) -> List<Int> {
 
 test "whenever a run is killed, all that it has made is private" with scenarios {
   command = "{each("pack dump", "restore archive")} -o {each("new", "link")}"
-  operation = each(1..=40)
   with_tool(() => {
     _ = saved_archive()
     file_details.make_symlink("new", "link")
     set_umask(0o000)
     old_names = io.list_names(".")
-    (_, killed) = sim.pause_at_file_operation(
-      operation,
-      1m,
-      () => run_command(command),
-      caller => sim.kill(caller),
-    )
-
-    // The last kill comes too late, so no operation was left out.
-    if operation == 40 { expect killed is none }
+    _ = run_interrupted(command, process => sim.kill(process))
     expect modes_of_new_files(old_names).all(mode => mode == 0o600)
 
     // The next run leaves only its output.
@@ -383,15 +370,26 @@ test "an empty dump has a report with no percentages, and comes back" with scena
   })
 }
 
-// Packs and restores the input, and checks the report's row for base64.
-fn check_base64_row(input: Str, stretches: Int, as_text: Int) {
+// Packs the input from a file and from a pipe, and restores it. Checks that the report has lines
+// which start with these words, and returns the archive's size.
+fn check_report(input: Str, rows: [Str]) -> Size {
+  var archive_size = 0
   with_tool(() => {
-    packed = run_command("pack -o archive", input: input)
+    write_file("dump", input)
+    packed = run_command("pack dump -o archive")
     expect packed.exit_code == 0 and packed.stdout == ""
-    expect packed.stderr.lines()[2].words().list()[..4].join(" ")
-      == "base64 {stretches} 0 {as_text.with_commas()}"
+    lines = packed.stderr.lines().map(line => line.words().list().join(" "))
+    for row in rows { expect lines.any(line => line.starts_with("{row} ")) }
+    expect packed.stderr.contains("escapes") == rows.any(row => row.contains("escapes"))
+
+    archive = read_file_bytes("archive") else panic("no archive was saved")
+    expect run_command("pack -o piped", input: input) == packed
+    expect read_file_bytes("piped") == archive
     expect run_command("restore archive") == CommandResult { stdout: input }
+    archive_size = archive.size
   })
+
+  archive_size
 }
 
 test "a key that's indented by 32 spaces is reported as one stretch" with scenarios {
@@ -415,7 +413,7 @@ test "a key that's indented by 32 spaces is reported as one stretch" with scenar
   ]
 
   key = lines.map(line => "{" ".repeat(32)}{line}\n").join("")
-  check_base64_row("key: |\n{key}", stretches: 1, as_text: 1519)
+  _ = check_report("key: |\n{key}", ["base64 1 0 1,519"])
 }
 
 test "wrapped values before a tab, a comma and a tag are reported whole" with scenarios {
@@ -444,7 +442,7 @@ test "wrapped values before a tab, a comma and a tag are reported whole" with sc
   ].join("\r\n")
 
   rows = "1\t{in_tsv}\tpng\n2,{in_csv},png\n<data>{in_xml}</data>\n"
-  check_base64_row(rows, stretches: 3, as_text: 1164)
+  _ = check_report(rows, ["base64 3 0 1,164"])
 }
 
 test "tokens with no capitals are reported as base64 if they end in ==" with scenarios {
@@ -457,25 +455,7 @@ test "tokens with no capitals are reported as base64 if they end in ==" with sce
 
     """
 
-  check_base64_row(rows, stretches: 5, as_text: 120)
-}
-
-// Packs and restores the input, checks that the report has lines which start with these words, and
-// returns the archive's size.
-fn check_report(input: Str, rows: [Str]) -> Size {
-  var archive_size = 0
-  with_tool(() => {
-    write_file("dump", input)
-    packed = run_command("pack dump -o archive")
-    expect packed.exit_code == 0 and packed.stdout == ""
-    lines = packed.stderr.lines().map(line => line.words().list().join(" "))
-    for row in rows { expect lines.any(line => line.starts_with("{row} ")) }
-    expect packed.stderr.contains("escapes") == rows.any(row => row.contains("escapes"))
-    expect run_command("restore archive") == CommandResult { stdout: input }
-    archive_size = read_file_bytes("archive")?.size else panic("no archive was saved")
-  })
-
-  archive_size
+  _ = check_report(rows, ["base64 5 0 120"])
 }
 
 test "a picture is stored once, as a blob and escaped in JSON and HTML" with scenarios {
