@@ -7,6 +7,7 @@ import server/scenarios {
 }
 import sim
 import ./pasted
+import ./samples { after_steps }
 
 const dump = "1\tann@example.com\tpaid\n2\tbob@example.com\tpaid\n"
 
@@ -45,6 +46,25 @@ test "a damaged archive exits with 1, and leaves the output as it was" with scen
   })
 }
 
+test "a handmade archive of version 1 restores, and three forms of it don't" with scenarios {
+  (row, checksum) = ("7033\tann@example.com\tpaid\n", "%8\u{e}G#C-y")
+  blocks = concat([[26, 0, 0, 0, 26, 0, 0, 0], checksum, row, [0; 8], checksum])
+  archive = concat(["UNWRAP", [1], blocks])
+  refusals: List<(List<u8>, Text)> = [
+    (archive.replace("paid", "late"), "checksum"),
+    (concat(["UNWRAP", [3], blocks]), "version"),
+    (archive[..30], "short"),
+  ]
+
+  with_tool(() => {
+    expect run_command("restore", input: archive) == CommandResult { stdout: row }
+    for (input, reason) in refusals {
+      result = run_command("restore", input: input)
+      expect result.exit_code == 1 and result.stdout == "" and result.stderr.contains(reason)
+    }
+  })
+}
+
 test "a missing file or a wrong command line exits with 2" with scenarios {
   with_tool(() => {
     expect run_command("pack x")
@@ -58,7 +78,7 @@ test "the output can't replace the input" with scenarios {
   with_tool(() => {
     result = run_command("pack dump -o ./dump")
     expect result.exit_code == 2 and result.stderr.contains("the output would replace the input")
-    expect read_file("dump") == dump
+    expect result.stdout == "" and read_file("dump") == dump
   })
 }
 
@@ -476,4 +496,14 @@ test "escaped slashes set off the hashes and identifiers in paths" with scenario
 test "a second spelling splits a value, and a broken escape ends one" with scenarios {
   rows = "1\t{pasted.two_spellings}\n2\t{pasted.broken_escape}"
   _ = check_report(rows, ["base64 3 0 1,681 1,200", "of which escapes 81"])
+}
+
+test "of five layers of hex, four are reported" with scenarios {
+  value = after_steps(pasted.short_hex.bytes, [:hex, :hex, :hex, :hex]).into_text_lossy()
+  _ = check_report("1\t{value}\n", ["hex 4 3 4,200 2,100"])
+}
+
+test "a value whose first line is all decimal is reported whole" with scenarios {
+  lines = pasted.hex_with_decimal_start.bytes.chunks(17).map(line => line.utf8_lossy())
+  _ = check_report("blob:\n{lines.join("\n")}\n", ["hex 1 0 1,079 510"])
 }

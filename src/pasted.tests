@@ -158,3 +158,25 @@ pub const broken_escape = [
   `HmyI/SKBP/8KPopkuq2TsG0afbbgFRiPUD5usoU8b9xQcWxJh6oX8IvWmCwH\u002BN7\u002BNITN1LVZBf7r3RwoJ\`,
   `u002BcAuATOf9loaQOf\u002Bf3CfbpippdUIJpdWy52vXzVbaQRw7p8oU5iyjbddqhG8GhPXmnrX\u002`,
 ].join("")
+
+// The hex of 70 bytes.
+pub const short_hex = [
+  "c3aa2403bf463678e52bc61c0efd93c34afd9064a7160f24b1ba11af23a0130ba93f81",
+  "23fbba44f3f619c91cc8a903893866573b848a25b6db94f1c11047bc230416bc2551fb",
+].join("")
+
+// The hex of 510 bytes. Its first 17 digits are all decimal.
+pub const hex_with_decimal_start = [
+  "202701080200012345e949bbd2c447a0808c183a9979d840f67cff622dee72d3bdd20218907d97cbb14ce",
+  "9f72c57bac867f319e69e0397634406110ffdf2fd497f825d617daf53e1e6cbc360561f72ec5b7db96f04",
+  "a473ee3f3742767e4b86e57b3bdd03253adb73455288f544128566489bd695d4f99cb98884682f435c61e",
+  "3f0256d8359f6256b9e6768837ad1c956a7611bc950f43a8a91631218ca4a15f0f7a8128f4b843330d4ae",
+  "bb3d680490d2e4f51025be65b7e22850630343ec1ca256a321fd6cbb0cacb24a72dfdb78a5c605c4fc607",
+  "417d0b1626f62bbcece8fe87228e4cdedc5e4d70a8cfb1a6e95d12cfea60e637307d2e35219aedcb1f26b",
+  "16e9c5ed5bae6a1125ecba79d318219a554821011a4e6579ed167641c38b5866a7b37129a0aecf26d431c",
+  "c10456e6821a4bfd7c975544ee679243236b6508d1587be94c92a5141298a6b3720fd6250efe50fc4b19f",
+  "6e96c9136105ef7f941b0cfbfa66956fe540566187e7333caf754c1c585896a4e3c6f7ce5a4df212d28b2",
+  "548fad32ae9fd6399befa5c7ba8b313b9bd62704adacd6638a4b1b2df1174cac6f2c07c15a31baa95c072",
+  "9c7c7eb3f693ccb30aaf4995365ee5f259a03b24d7cfff43b347c185f2a69ab6b27306686a7e94824dffb",
+  "e8a7563a4e9b7d3aa6e5cfd7d66006ddfd193487e29498673232c62e1d9ec66d7444a8dd339a83f0cc7c5",
+].join("")
