@@ -7,7 +7,8 @@ import random
 import subprocess
 import time
 
-PROGRAM = os.environ["PROGRAM"]
+from program import TIME_LIMIT, check_cut_short, run, shell, start_shell
+
 OPENINGS = [
     "{run} input",
     "{run} < input",
@@ -56,18 +57,19 @@ def run_during(change, opening, command, contents):
             file.write(b"header\n")
         file.write(contents)
         os.utime(source, (0, 0))  # However coarse the disk's clock is, a change has another time.
-        line = opening.format(run=f'"$PROGRAM" {command}')
+        line = opening.format(run=f"unwrap {command}")
         pipes = {"stdout": subprocess.PIPE, "stderr": subprocess.PIPE, "bufsize": 0}
-        run = subprocess.Popen(line, shell=True, **pipes)
+        process = start_shell(line, **pipes)
 
         # It has read its first few blocks, and can't go on until their bytes are taken.
-        start = b"".join(run.stdout.read(1) for _ in range(100))
+        start = b"".join(process.stdout.read(1) for _ in range(100))
         change(file)
-    rest, message = run.communicate(timeout=120)
-    return run.returncode, start + rest, message
+    rest, message = process.communicate(timeout=TIME_LIMIT)
+    return process.returncode, start + rest, message
 
 
-def refuses(change, opening, command, contents):
+def notices(change, opening, command, contents):
+    """Checks that the run fails and says why, and returns what it had written."""
     code, output, message = run_during(change, opening, command, contents)
 
     # A read that finds its file shorter calls it busy.
@@ -82,34 +84,33 @@ def keeps_the_old_archive(line):
     source.write_bytes(b"header\n")
     size = 1_000_000_000  # It's all zeros, and takes no room on the disk.
     os.truncate(source, size)
-    with subprocess.Popen(line, shell=True, stderr=subprocess.DEVNULL) as run:
-        while run.poll() is None:
+    with start_shell(line, stderr=subprocess.DEVNULL) as process:
+        while process.poll() is None:
             size -= 1
             os.truncate(source, size)
             time.sleep(0.001)
-    assert run.returncode == 2 and archive.read_bytes() == b"last night's", (line, run.returncode)
+    assert process.returncode == 2, (line, process.returncode)
+    assert archive.read_bytes() == b"last night's", line
 
 
 dump = random.Random(1).randbytes(40_000_000)
-packed = subprocess.run([PROGRAM, "pack"], input=dump, capture_output=True, check=True).stdout
+packed = run("pack", input=dump).stdout
 for opening, change in itertools.product(
     OPENINGS, [cut_short, add_to, overwrite, touch, grow_and_keep_the_time]
 ):
-    written = refuses(change, opening, "pack -q", dump)
-    restore = subprocess.run([PROGRAM, "restore"], input=written, capture_output=True)
-    assert restore.returncode == 1 and b"cut short" in restore.stderr, restore.stderr
-    assert dump.startswith(refuses(change, opening, "restore", packed))
+    check_cut_short(notices(change, opening, "pack -q", dump))
+    assert dump.startswith(notices(change, opening, "restore", packed))
 
 # It's the open file that's watched, and it's read from where it stands.
 for opening in OPENINGS:
     assert run_during(give_its_name_away, opening, "pack -q", dump) == (0, packed, b""), opening
     assert run_during(give_its_name_away, opening, "restore", packed) == (0, dump, b""), opening
 
-keeps_the_old_archive('"$PROGRAM" pack -o archive < input')
-keeps_the_old_archive('"$PROGRAM" pack -o archive <> input')
-keeps_the_old_archive('{ read header; "$PROGRAM" pack -o archive; } < input')
+keeps_the_old_archive("unwrap pack -o archive < input")
+keeps_the_old_archive("unwrap pack -o archive <> input")
+keeps_the_old_archive("{ read header; unwrap pack -o archive; } < input")
 
 # A named pipe's time changes with each write.
 source.write_bytes(dump)
-subprocess.run('mkfifo pipe; cat input > pipe & "$PROGRAM" pack -q -o piped < pipe', shell=True)
+shell("mkfifo pipe; cat input > pipe & unwrap pack -q -o piped < pipe")
 assert pathlib.Path("piped").read_bytes() == packed

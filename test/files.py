@@ -2,23 +2,19 @@
 """Tries the built program on what a simulated disk can't show, such as redirected streams."""
 import os
 import pathlib
-import subprocess
+
+from program import shell
 
 dump = pathlib.Path("dump")
 
 
-def shell(line):
-    return subprocess.run(line, shell=True, capture_output=True, timeout=120)
-
-
 def never_writes_to_its_input(command, contents, source, target):
     dump.write_bytes(contents)
-    line = f'"$PROGRAM" {command} {source} {target}'
-    result = shell(f"{line} other")
-    assert result.returncode == 0, result
+    line = f"unwrap {command} {source} {target}"
+    shell(f"{line} other")
     for name in ["dump", "soft_link", "hard_link"]:
-        result = shell(f"{line} {name}")
-        assert result.returncode == 2 and b"would replace the input" in result.stderr, result
+        result = shell(f"{line} {name}", exit_code=2)
+        assert b"would replace the input" in result.stderr, result
 
         # After >, the shell has emptied the file before the program starts.
         assert dump.read_bytes() == (b"" if target == ">" else contents), result
@@ -27,11 +23,11 @@ def never_writes_to_its_input(command, contents, source, target):
 dump.touch()
 os.symlink("dump", "soft_link")
 os.link("dump", "hard_link")
-archive = shell('echo row | "$PROGRAM" pack').stdout
+archive = shell("echo row | unwrap pack").stdout
 for source in ["dump", "< dump", "- < dump", "<> dump", "/dev/stdin < dump", "/dev/fd/3 3< dump"]:
     for target in ["-o", ">", ">>", "1<>", "-o - >>", "-o /dev/stdout >>"]:
         never_writes_to_its_input("pack", b"row\n", source, target)
         never_writes_to_its_input("restore", archive, source, target)
 
 # One device may be both streams, as a terminal or a socket often is.
-assert shell('"$PROGRAM" pack < /dev/null > /dev/null').returncode == 0
+shell("unwrap pack < /dev/null > /dev/null")

@@ -2,27 +2,21 @@
 """Runs dumps of several blocks through the built program, with Python's encoders as a reference."""
 import base64
 import json
-import os
 import random
 import re
-import subprocess
 import urllib.parse
 import uuid
+
+from program import run
 
 BLOCK = 8_000_000
 rng = random.Random(1)
 
 
-def run(command, data):
-    # Each run takes about a second. The limit is there to catch a scan that has become quadratic.
-    arguments = [os.environ["PROGRAM"], command]
-    return subprocess.run(arguments, input=data, capture_output=True, check=True, timeout=120)
-
-
 def round_trip(dump):
     """Returns the archive's size, and the numbers in each row of the report."""
-    packed = run("pack", dump)
-    assert run("restore", packed.stdout).stdout == dump
+    packed = run("pack", input=dump)
+    assert run("restore", input=packed.stdout).stdout == dump
     rows = [re.split(" {2,}", line) for line in packed.stderr.decode().splitlines()]
     report = {row[0]: [int(cell.replace(",", "")) for cell in row[1:-1]] for row in rows[1:]}
     assert report["dump"] == [len(dump)] and report["archive"] == [len(packed.stdout)]
@@ -98,9 +92,9 @@ assert report["base64"][0] == 800 and report["of which escapes"] == [escapes], r
 picture = rng.randbytes(BLOCK)
 digits = base64.b64encode(picture)
 for dump in [as_form(b"base64," + digits), base64.b16encode(b'{"a":"' + as_php(digits))]:
-    archive = run("pack", dump).stdout
+    archive = run("pack", input=dump).stdout
     assert all(picture[at : at + 50] in archive for at in range(500, BLOCK, 1_000_000))
-    assert run("restore", archive).stdout == dump
+    assert run("restore", input=archive).stdout == dump
 
 # Noise gains only its headers.
 size, _ = round_trip(rng.randbytes(BLOCK + 1))

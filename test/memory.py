@@ -10,16 +10,14 @@ import struct
 import subprocess
 import threading
 
+from program import start
+
 MB = 1_000_000
 BLOCK = 8 * MB
 DUMP_SIZE = 1000 * MB
 PACK_LIMIT = 250 * MB
 RESTORE_LIMIT = 150 * MB
 CRAFTED_LIMIT = 500 * MB
-
-
-def start(*arguments, **streams):
-    return subprocess.Popen([os.environ["PROGRAM"], *arguments], **streams)
 
 
 def expect_end(process, exit_code, limit):
@@ -111,7 +109,8 @@ def stream(start=b"", size=0):
     return varint(size) + varint(len(steps)) + steps
 
 
-def refuses(block):
+def stays_small_on(block):
+    """Checks that an archive of many such blocks is refused within the limit."""
     with open("crafted", "wb") as archive:
         archive.write(b"UNWRAP\2" + block * 40)
     quiet = {"stdout": subprocess.DEVNULL, "stderr": subprocess.DEVNULL}
@@ -124,20 +123,20 @@ def framed(body):
 
 def crafted():
     # Sizes that are far too large, for a block and then for a stream.
-    refuses(struct.pack("<IIQ", 2**32 - 1, 2**32 - 1, 0))
-    refuses(framed(stream(b"a", 2**31) * 5))
+    stays_small_on(struct.pack("<IIQ", 2**32 - 1, 2**32 - 1, 0))
+    stays_small_on(framed(stream(b"a", 2**31) * 5))
 
     # The most runs of lines that a description can hold. Each takes more room once it's read.
     runs = BLOCK // 2 - 20
     head = b"\x81" + varint(BLOCK) + b"\0" + varint(runs) + b"\1"
     descriptions = stream(head, len(head) - 1 + 2 * runs)
-    refuses(framed(stream() + stream(b"\0", 1) + descriptions + stream() * 2))
+    stays_small_on(framed(stream() + stream(b"\0", 1) + descriptions + stream() * 2))
 
     # A block of slashes, whose escapes would make it seven times as large.
     description = b"\6" + varint(BLOCK) + b"\x50\0\0\0"
     slashes = stream(b"\xff", BLOCK * 3 // 4)
     descriptions = stream(description, len(description))
-    refuses(framed(stream() + stream(b"\0", 1) + descriptions + stream() + slashes))
+    stays_small_on(framed(stream() + stream(b"\0", 1) + descriptions + stream() + slashes))
 
 
 through_files()

@@ -1,7 +1,6 @@
 #!/usr/bin/env python3
 """Checks who can read what the built program writes, under real umasks."""
 import itertools
-import os
 import pathlib
 import random
 import stat
@@ -9,7 +8,8 @@ import subprocess
 import tempfile
 import time
 
-PROGRAM = os.environ["PROGRAM"]
+from program import TIME_LIMIT, run, shell, start, start_shell
+
 UMASKS = [0o000, 0o022, 0o077, 0o277]
 
 
@@ -26,24 +26,18 @@ def new_folder():
     return pathlib.Path(tempfile.mkdtemp(dir="."))
 
 
-def shell(line, folder, umask):
-    result = subprocess.run(line, shell=True, cwd=folder, umask=umask, capture_output=True)
-    assert result.returncode == 0, result
-
-
 def inputs_for(dump):
-    packed = subprocess.run([PROGRAM, "pack"], input=dump, capture_output=True, check=True)
-    return [("pack", dump), ("restore", packed.stdout)]
+    return [("pack", dump), ("restore", run("pack", input=dump).stdout)]
 
 
 def makes_a_private_file(command, contents, umask):
-    lines = [f'"$PROGRAM" {command} {source}' for source in ["input", "< input"]]
-    lines.append(f'cat input | "$PROGRAM" {command}')
+    lines = [f"unwrap {command} {source}" for source in ["input", "< input"]]
+    lines.append(f"cat input | unwrap {command}")
     for line, name, input_mode in itertools.product(lines, ["new", "link"], [0o400, 0o600, 0o777]):
         folder = new_folder()
         make_file(folder / "input", contents, input_mode)
         (folder / "link").symlink_to("new")
-        shell(f"{line} -o {name}", folder, umask)
+        shell(f"{line} -o {name}", cwd=folder, umask=umask)
 
         case = (line, name, oct(input_mode), oct(umask))
         assert mode_of(folder / "new") == 0o600 & ~umask, case
@@ -57,7 +51,7 @@ def keeps_an_old_mode(command, contents, umask):
         make_file(folder / "input", contents, 0o600)
         make_file(folder / "old", b"", mode)
         (folder / "link").symlink_to("old")
-        shell(f'"$PROGRAM" {command} input {target}', folder, umask)
+        shell(f"unwrap {command} input {target}", cwd=folder, umask=umask)
 
         case = (command, target, oct(mode), oct(umask))
         assert mode_of(folder / "old") == mode and (folder / "old").read_bytes(), case
@@ -65,25 +59,24 @@ def keeps_an_old_mode(command, contents, umask):
 
 def lets_a_stream_change_its_mode(command, contents, target):
     folder = new_folder()
-    line = f'"$PROGRAM" {command} {target}'
-    with subprocess.Popen(line, shell=True, cwd=folder, umask=0, stdin=subprocess.PIPE) as run:
-        run.stdin.write(contents)  # This is more than a pipe holds, so the run has begun.
+    line = f"unwrap {command} {target}"
+    with start_shell(line, cwd=folder, umask=0, stdin=subprocess.PIPE) as process:
+        process.stdin.write(contents)  # This is more than a pipe holds, so the run has begun.
         (folder / "out").chmod(0o600)
-    assert run.returncode == 0 and mode_of(folder / "out") == 0o600, line
+    assert process.returncode == 0 and mode_of(folder / "out") == 0o600, line
 
 
 def leaves_a_private_file_if_killed(command, contents, umask):
     folder = new_folder()
-    arguments = [PROGRAM, command, "-o", "new"]
-    with subprocess.Popen(arguments, cwd=folder, umask=umask, stdin=subprocess.PIPE) as run:
+    with start(command, "-o", "new", cwd=folder, umask=umask, stdin=subprocess.PIPE) as process:
         # It writes its first blocks, and then waits for the input to end.
-        run.stdin.write(contents)
-        run.stdin.flush()
-        deadline = time.monotonic() + 120
+        process.stdin.write(contents)
+        process.stdin.flush()
+        deadline = time.monotonic() + TIME_LIMIT
         while not any(path.stat().st_size for path in folder.iterdir()):
             assert time.monotonic() < deadline, f"{command} wrote nothing"
             time.sleep(0.01)
-        run.kill()
+        process.kill()
 
     [left] = folder.iterdir()
     assert left.name.startswith(".") and mode_of(left) == 0o600 & ~umask, (command, oct(umask))

@@ -4,7 +4,8 @@ import itertools
 import os
 import pathlib
 import socket
-import subprocess
+
+from program import shell
 
 TO_STDOUT = ["", "-o -", "-o /dev/stdout", "-o /dev/fd/1", "-o stdout_link", "-o /dev/fd/3 3>&1"]
 
@@ -22,10 +23,7 @@ def sockets():
 
 
 def pack(redirections, stdout):
-    line = f'"$PROGRAM" pack dump {redirections}'
-    result = subprocess.run(line, shell=True, stdout=stdout, stderr=subprocess.PIPE, timeout=120)
-    assert result.returncode == 0, result
-    return result.stderr
+    return shell(f"unwrap pack dump {redirections}", stdout=stdout).stderr
 
 
 def streams(channel, redirections):

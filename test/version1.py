@@ -5,10 +5,10 @@ Backups outlive releases, so never pack that file again to make this pass.
 """
 import base64
 import hashlib
-import os
 import pathlib
-import subprocess
 import uuid
+
+from program import run
 
 BLOCK = 8_000_000
 
@@ -62,6 +62,4 @@ def dump():
 
 if __name__ == "__main__":
     archive = pathlib.Path(__file__).with_name("version1.unw").read_bytes()
-    command = [os.environ["PROGRAM"], "restore"]
-    restored = subprocess.run(command, input=archive, capture_output=True, check=True, timeout=120)
-    assert restored.stdout == dump()
+    assert run("restore", input=archive).stdout == dump()
