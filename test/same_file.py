@@ -1,5 +1,5 @@
 #!/usr/bin/env python3
-"""Tries the built program on what a simulated disk can't show, such as redirected streams."""
+"""Checks that the output is never the input, whether by a name, a link or a redirected stream."""
 import os
 import pathlib
 
