@@ -17,7 +17,8 @@
 10. Old archives still restore. An older program refuses an archive that it can't read by its
     version, and never as damaged.
 11. With `--expect TEXT`, a dump that doesn't have TEXT in one of its last ten lines never replaces
-    my archive, and never gives one that restores. The refusal never shows more than 200 bytes of it.
+    my archive, and never gives one that restores. The refusal never shows more than 200 bytes of
+    my dump.
 12. A dump that does have TEXT there gets the same archive and report with the option as without it.
 13. A dump file whose size or time changes while it's read never gives an archive that restores,
     however it was opened.
@@ -70,7 +71,8 @@
 
 ### The archive's size, and the report
 - Saving space is judged before the repeat matcher runs, so repetitive text that passes for base64
-  can pack larger than if it were left alone. A block that packing wouldn't shrink is stored as it is.
+  can pack larger than if it were left alone. A block that packing wouldn't shrink is stored as
+  it is.
 - Hashes, object ids and tokens are reported as hex or base64, and a ULID with only hex digits as
   hex. Base64 with none of `+ / - _` is reported as base64, and not as base64url.
 - Padding, a UUID's dashes and the line breaks inside a stretch count as waste.
